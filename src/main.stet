@@ -1,0 +1,66 @@
+// mailnote MESSAGE FOLDER
+//
+// This module does the reading and writing. The others only compute.
+import cli
+import file_trees
+import io
+import system
+import ./message
+import ./note { Note }
+
+// Exports a mail message as a note that displays offline.
+data Options {
+  message: cli.FileOrDash,  // the message, such as an .eml file, or - for standard input
+  folder: cli.File,         // the note's folder, which has to be new or empty
+}
+
+Options is cli.Cli { message as "MESSAGE", folder as "FOLDER" }
+
+// The ways that a run can fail. Each one holds the message for the user.
+type Failure = read_failed(Text) | write_failed(Text)
+
+fn read_message(file: Path?) -> message.Message {
+  input = io.reader_or_stdin(file)
+  message.parse(input.read_all())
+}
+
+// The folder appears whole or not at all, and never replaces one that has anything in it.
+fn save(exported: Note, folder: Path) {
+  options = system.TreeOptions {
+    max_total_bytes: system.no_limit,
+    max_entries: system.no_limit,
+    allow_empty_target: true,
+  }
+
+  file_trees.save_tree_with(folder, options, (edit tree) => {
+    tree.add_file(note.page_name, add => add(exported.page))
+  })
+}
+
+fn run(options: Options) {
+  mail = read_message(options.message.path()) catch e {
+    fail Failure.read_failed("can't read the message: {e}")
+  }
+
+  exported = note.from_message(mail)
+  save(exported, options.folder.path()) catch e {
+    fail Failure.write_failed("can't save the note: {e.detail()}")
+  }
+}
+
+// Prints the message on standard error, with any control characters escaped, and returns the code.
+fn report_error(exit_code: u8, text: Str) -> u8 {
+  io.report(exit_code, "mailnote: {system.unquoted_line(text)}")
+}
+
+fn main() -> u8 {
+  options = cli.read<Options>("mailnote") catch e { return cli.report(e) }
+  run(options) catch failure {
+    return match failure {
+      :read_failed(text) => report_error(2, text)
+      :write_failed(text) => report_error(3, text)
+    }
+  }
+
+  0
+}

@@ -1,0 +1,56 @@
+// These tests run the real main on a simulated machine.
+import server/scenarios {
+  CommandResult, check_all_or_nothing, check_concurrent, read_file, run_command, write_file,
+}
+import ./samples { html }
+
+fn with_tool(scene: fn()) {
+  soup = html("<p>Soup</p>")
+  cake = html("<p>Cake</p>")
+  scenarios.run(main, autostart: false, files: [("soup.eml", soup), ("cake.eml", cake)], scene)
+}
+
+test "a message becomes a note, from a file or from standard input" with scenarios {
+  with_tool(() => {
+    expect run_command("soup.eml soup") == CommandResult {}
+    expect read_file("soup/note.html") == "<p>Soup</p>"
+    expect run_command("- tea", input: html("<p>Tea</p>")) == CommandResult {}
+    expect read_file("tea/note.html") == "<p>Tea</p>"
+  })
+}
+
+test "a message that can't be read leaves no note" with scenarios {
+  with_tool(() => {
+    expect run_command("lost.eml out") == CommandResult {
+      exit_code: 2,
+      stderr: "mailnote: can't read the message: \"lost.eml\": no such file or folder\n",
+    }
+
+    expect run_command("- out", input: "Dear Ann") == CommandResult {
+      exit_code: 2,
+      stderr: "mailnote: can't read the message: it isn't a mail message, since it has no header\n",
+    }
+
+    expect read_file("out/note.html") is none
+  })
+}
+
+test "a folder that's in use is left alone" with scenarios {
+  with_tool(() => {
+    write_file("mine/note.html", "my own words")
+    expect run_command("soup.eml mine") == CommandResult {
+      exit_code: 3,
+      stderr: "mailnote: can't save the note: \"mine\": it already exists\n",
+    }
+
+    expect read_file("mine/note.html") == "my own words"
+  })
+}
+
+test "whatever fails, there's a whole note or none" with scenarios {
+  with_tool(() => check_all_or_nothing("soup.eml out"))
+}
+
+test "two exports to one folder don't mix" with scenarios {
+  with_tool(() => check_concurrent("soup.eml out", "cake.eml out", busy: ["it's busy"]))
+}
