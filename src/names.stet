@@ -1,0 +1,64 @@
+// Chooses the names of a note's files. The sender suggests them, so nothing about them is trusted.
+import unicode
+
+// Most disks allow 255 bytes. These leave room for a number, and for accents stored apart.
+const max_stem_bytes = 120
+const max_extension_bytes = 16
+
+// Windows takes these for devices, whatever follows their dot.
+const devices: List<Text> = ["con", "prn", "aux", "nul"]
+  + ["com", "lpt"].flat_map(device => List.filled_by(10, digit => "{device}{digit}"))
+
+// The names that one note has used.
+pub type Names {
+  keys: Set<Text> = Set(),
+
+  // The last number that each name was given, so that a thousand namesakes don't each start at 2.
+  last_numbers: Map<Text, Int> = Map(),
+}
+
+pub fn Names.new() -> Names { Names {} }
+
+// Returns a safe name that's as close to `wanted` as it can be, and that wasn't returned before.
+pub fn Names.reserve(edit self, wanted: Str) -> Text {
+  (stem, extension) = split(wanted)
+  var name = safe("{stem}{extension}")
+  edit number = @last_numbers.get_or_insert(key(name), 1)
+  while @keys.has(key(name)) {
+    number += 1
+    name = safe("{stem}-{number}{extension}")
+  }
+
+  @keys.add(key(name))
+  name
+}
+
+// Many disks take two names for one if they differ only in case, or in how an accent is stored.
+fn key(name: Str) -> Text { unicode.name_key(name) }
+
+// Returns a stem of a usable length, and an extension that has its dot or is empty.
+fn split(wanted: Str) -> (Text, Text) {
+  name = wanted.trim_end_chars(ascii_set(". "))
+  var (stem, extension) = match name.cut_last('.') {
+    (before, some(after)) if after.size <= max_extension_bytes => (before, ".{after}")
+    else => (name, "")
+  }
+
+  stem = stem.trim_start_chars(ascii_set(". ")).first_bytes(max_stem_bytes).trim_end()
+  if stem.is_empty() { return ("unnamed", extension) }
+  if devices.has(stem.cut('.').0.lower_ascii()) { return ("_{stem}", extension) }
+  (stem, extension)
+}
+
+// Replaces each character that's unsafe where it stands.
+fn safe(name: Str) -> Text {
+  var chars = name.char_list().map(c => if is_forbidden(c) { '_' } else { c })
+  if chars.first() is none | some('.') { chars.insert(0, '_') }
+  Text.from_chars(chars)
+}
+
+// Besides slashes and control characters, these are the marks that can make a name read backward
+// and the punctuation that Windows refuses, since notes get copied between machines.
+fn is_forbidden(c: Char) -> Bool {
+  c.is_unsafe_to_print() or c is '/' | '\\' | ':' | '*' | '?' | '"' | '<' | '>' | '|'
+}
