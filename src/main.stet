@@ -5,6 +5,7 @@ import cli
 import file_trees
 import io
 import system
+import ./folder
 import ./message
 import ./note { Note }
 
@@ -25,15 +26,16 @@ fn read_message(file: Path?) -> message.Message {
 }
 
 // The folder appears whole or not at all, and never replaces one that has anything in it.
-fn save(exported: Note, folder: Path) {
+fn save(exported: Note, destination: Path) {
   options = system.TreeOptions {
     max_total_bytes: system.no_limit,
     max_entries: system.no_limit,
     allow_empty_target: true,
   }
 
-  file_trees.save_tree_with(folder, options, (edit tree) => {
-    tree.add_file(note.page_name, add => add(exported.page))
+  file_trees.save_tree_with(destination, options, (edit tree) => {
+    tree.add_file(folder.page_name, add => add(exported.page))
+    for file in exported.folder.files { tree.add_file(file.name, add => add(file.contents)) }
   })
 }
 

@@ -2,11 +2,11 @@
 import server/scenarios {
   CommandResult, check_all_or_nothing, check_concurrent, read_file, run_command, write_file,
 }
-import ./samples { html }
+import ./samples { html, multipart, png }
 
 fn with_tool(scene: fn()) {
   soup = html("<p>Soup</p>")
-  cake = html("<p>Cake</p>")
+  cake = multipart("related", [html("<p>Cake</p>"), png("a", "cake.png", "A")])
   scenarios.run(main, autostart: false, files: [("soup.eml", soup), ("cake.eml", cake)], scene)
 }
 
@@ -16,6 +16,13 @@ test "a message becomes a note, from a file or from standard input" with scenari
     expect read_file("soup/note.html") == "<p>Soup</p>"
     expect run_command("- tea", input: html("<p>Tea</p>")) == CommandResult {}
     expect read_file("tea/note.html") == "<p>Tea</p>"
+  })
+}
+
+test "pictures are saved beside the note" with scenarios {
+  with_tool(() => {
+    expect run_command("cake.eml cake").exit_code == 0
+    expect read_file("cake/cake.png") == "A"
   })
 }
 
@@ -48,7 +55,7 @@ test "a folder that's in use is left alone" with scenarios {
 }
 
 test "whatever fails, there's a whole note or none" with scenarios {
-  with_tool(() => check_all_or_nothing("soup.eml out"))
+  with_tool(() => check_all_or_nothing("cake.eml out"))
 }
 
 test "two exports to one folder don't mix" with scenarios {

@@ -1,11 +1,15 @@
 // Reads a mail message into the pieces that a note is made from.
 import system
 import extra/mime
+import ./formats
 
-pub data Message { bodies: List<Body> }
+pub data Message { bodies: List<Body>, parts: List<Part> }
 
 // A stretch of the message's own text, as HTML. Some mail programs send several.
 pub data Body { html: Text }
+
+// A picture or another file that came with the message. `wanted_name` may be unsafe, or taken.
+pub data Part { wanted_name: Text, is_image: Bool, contents: List<u8> }
 
 pub type NotMail {}
 
@@ -19,7 +23,20 @@ pub fn parse(source: [u8]) -> Message {
   (root, _) = mime.parse(source, limits)
   if root.headers.fields().is_empty() { fail NotMail {} }
 
-  Message { bodies: root.body_parts("text/html").map(part => Body { html: as_html(part) }) }
+  Message {
+    bodies: root.body_parts("text/html").map(part => Body { html: as_html(part) }),
+    parts: root.attachments().map(part => as_file(part)),
+  }
+}
+
+fn as_file(part: mime.Part) -> Part {
+  media_type = part.headers.content_type()
+  wanted_name = formats.file_name(media_type, part.headers.file_name())
+  Part {
+    wanted_name,
+    is_image: formats.is_image(media_type, wanted_name),
+    contents: part.decoded_body_lossy(),
+  }
 }
 
 fn as_html(part: mime.Part) -> Text {

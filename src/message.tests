@@ -1,6 +1,8 @@
-import ./samples { html, multipart, plain }
+import ./samples { html, multipart, plain, png }
 
 fn bodies(source: [u8]) -> List<Text> { parse(source).bodies.map(body => body.html) }
+
+fn part_names(source: [u8]) -> List<Text> { parse(source).parts.map(part => part.wanted_name) }
 
 test "the HTML version is chosen over the plain one" {
   expect bodies(multipart("alternative", [plain("Soup"), html("<b>Soup</b>")])) == ["<b>Soup</b>"]
@@ -19,4 +21,22 @@ test "the transfer encoding and the charset are decoded" {
 
 test "a file with no header isn't mail" {
   expect parse(each("", "<html>Soup</html>")) fails NotMail {}
+}
+
+test "images are found even in a version that isn't shown" {
+  source = multipart("alternative", [
+    multipart("mixed", [plain("Soup"), png("a", "a.png", "A")]),
+    multipart("related", [html("Soup"), png("b", "b.png", "B"), "Content-Type: image/gif\n\nC"]),
+  ])
+
+  expect part_names(source) == ["a.png", "b.png", "image.gif"]
+}
+
+test "a message may be only an image" {
+  expect parse(png("a", "a.png", [0, 255, 13, 10])).parts.map(part => part.contents)
+    == [[0, 255, 13, 10]]
+}
+
+test "an encoded file name is decoded" {
+  expect part_names("Content-Type: image/png; name*=utf-8''cr%C3%A8me.png\n\nA") == ["crème.png"]
 }

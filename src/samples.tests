@@ -1,8 +1,23 @@
 // Builds mail for the tests.
+import codec
 
 pub fn html(markup: Str) -> Text { "Content-Type: text/html; charset=utf-8\n\n{markup}" }
 
 pub fn plain(text: Str) -> Text { "Content-Type: text/plain\n\n{text}" }
+
+pub fn file(media_type: Str, name: Str, contents: [u8]) -> Text {
+  """
+    Content-Type: {media_type}
+    Content-Disposition: attachment; filename="{name}"
+    Content-Transfer-Encoding: base64
+
+    {codec.base64(contents)}
+    """
+}
+
+pub fn png(id: Str, name: Str, contents: [u8]) -> Text {
+  "Content-ID: <{id}>\n" + file("image/png", name, contents)
+}
 
 // `kind` is the boundary too, so a multipart can only hold those of other kinds.
 pub fn multipart(kind: Str, parts: [Text]) -> Text {
