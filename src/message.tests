@@ -40,3 +40,12 @@ test "a message may be only an image" {
 test "an encoded file name is decoded" {
   expect part_names("Content-Type: image/png; name*=utf-8''cr%C3%A8me.png\n\nA") == ["crème.png"]
 }
+
+test "a part has its Content-ID, and shares a group only with the HTML that it's related to" {
+  related = multipart("related", [multipart("alternative", [html("")]), png("a@b", "a.png", "A")])
+  mail = parse(multipart("mixed", [related, related, "Content-Type: image/gif\n\nC"]))
+  expect mail.parts.map(part => part.label.id.map(id => id.utf8_lossy())) == ["a@b", "a@b", none]
+  expect mail.parts.map(part => part.label.group)
+    == [mail.bodies[0].group, mail.bodies[1].group, none]
+  expect mail.bodies[0].group != mail.bodies[1].group
+}

@@ -1,0 +1,40 @@
+fn matches(address: Str, field: Str) -> Bool {
+  Index.new([Label { id: copy of_field(field), group: none }]).find(address, none) == 0
+}
+
+test "brackets are removed and escapes are decoded" {
+  expect matches(each("cid:a@b", "CID:a@b", "cid:a%40b", "cid:%61%40%62"), "<a@b>")
+  expect matches("cid:a@b", each("a@b", "<a@b> (the logo)"))
+  expect matches(each("cid:%c3%A9", "cid:é"), "<é>")
+  expect matches("cid:a%2540b", "<a%40b>")
+}
+
+test "what isn't an escape stands for itself" {
+  expect matches("cid:100%%40b%4", "<100%@b%4>")
+  expect matches("cid:a+b#c?d", "<a+b#c?d>")
+}
+
+test "nothing else matches" {
+  expect not matches(each("cid:A@b", "cid:a", "cid:a@b.c", "cid:a@b#c", "cid:a@b%20"), "<a@b>")
+  expect not matches(each("a@b", "mid:a@b", "cid://a@b", "cid:<a@b>", "cid:a%2540b"), "<a@b>")
+  expect not matches("cid:a@b", each("<a%40b>", "<a@b>c", "c<a@b>", "<<a@b>>", "<a@b"))
+  expect not matches("cid:a+b", "<a b>")
+  expect Index.new([Label { id: none, group: none }]).find("cid:", none) is none
+}
+
+test "of parts with the same ID, the first in the HTML's own group wins, or else the first of all" {
+  index = Index.new([1, 2, 2].map(group => Label { id: copy "a".bytes, group }))
+  expect index.find("cid:a", 2) == 1
+  expect index.find("cid:a", each(1, 3)) == 0
+  expect index.find("cid:a", none) == 0
+}
+
+test "a reference made from an ID finds that ID and no other" (id: List<u8>, other: List<u8>) {
+  labels = [other, id].map(each_id => Label {
+    id: copy of_field(concat(["<", each_id, ">"])),
+    group: none,
+  })
+
+  expect Index.new(labels).find("cid:{id.percent_encode()}", none)
+    == if id == other { 0 } else { 1 }
+}
