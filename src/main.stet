@@ -35,7 +35,7 @@ fn save(exported: Note, destination: Path) {
 
   file_trees.save_tree_with(destination, options, (edit tree) => {
     tree.add_file(folder.page_name, add => add(exported.page))
-    for file in exported.folder.files { tree.add_file(file.name, add => add(file.contents)) }
+    for file in exported.links.folder.files { tree.add_file(file.name, add => add(file.contents)) }
   })
 }
 

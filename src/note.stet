@@ -1,17 +1,22 @@
 // Decides everything that a note's folder holds, without touching the disk.
 import markup
-import ./folder { Folder }
+import ./links { Links }
 import ./message { Message }
+import ./page
 
-pub data Note { page: Text, folder: Folder }
+pub data Note { page: Text, links: Links }
 
 pub fn from_message(mail: Message) -> Note {
-  var files = Folder.new()
-  attachments = mail.parts.map(part => files.add(part.wanted_name, part.contents))
+  var linked = Links.new(mail.parts), sections = List<Text>()
+  for body in mail.bodies {
+    sections.push(page.rewrite(body.html, found => {
+      linked.resolve(found, body.group).map(name => name.percent_encode())
+    }))
+  }
 
-  var sections = mail.bodies.map(body => body.html)
+  attachments = linked.parts.filter(part => part.is_attachment()).map(part => part.name)
   if not attachments.is_empty() { sections.push(attachment_list(attachments).into_text()) }
-  Note { page: sections.join("\n<hr>\n"), folder: files }
+  Note { page: sections.join("\n<hr>\n"), links: linked }
 }
 
 fn attachment_list(names: [Text]) -> Html {

@@ -3,7 +3,7 @@ import ./samples { file, html, multipart, png }
 fn export(parts: [Text]) -> Note { from_message(message.parse(multipart("related", parts))) }
 
 fn Note.listing(self) -> List<Text> {
-  @folder.files.map(saved => "{saved.name}={saved.contents.utf8_lossy()}")
+  @links.folder.files.map(saved => "{saved.name}={saved.contents.utf8_lossy()}")
 }
 
 test "parts that nothing refers to are kept, and linked from the note" {
@@ -33,4 +33,33 @@ test "parts with the same name and contents are each saved" {
 
 test "a part can't take the page's name" {
   expect export([html(""), file("text/html", "NOTE.html", "X")]).listing() == ["NOTE-2.html=X"]
+}
+
+test "references point at the saved file, which is saved once" {
+  exported =
+    export([html("<img src=cid:a%40b><td background=cid:a@b>"), png("a@b", "a #1.png", "A")])
+  expect exported.page == `<img src="a%20%231.png"><td background="a%20%231.png">`
+  expect exported.listing() == ["a #1.png=A"]
+}
+
+test "a part that's referred to but can't be seen is an attachment too" {
+  pdf = "Content-ID: <c>\n" + file("application/pdf", "c.pdf", "C")
+  exported = export([
+    html("<a href=cid:a><object data=cid:b><img src=cid:c><img src=cid:d><a href=cid:d>"),
+    png("a", "a.png", "A"),
+    png("b", "b.png", "B"),
+    pdf,
+    png("d", "d.png", "D"),
+  ])
+
+  expect exported.links.parts.map(part => part.is_attachment()) == [true, true, true, false]
+}
+
+test "bodies that use the same ID each show their own picture" {
+  source = multipart("mixed", ["a.png", "b.png"].map(name => {
+    multipart("related", [html("<img src=cid:x>"), png("x", name, name)])
+  }))
+
+  expect from_message(message.parse(source)).page
+    == "<img src=\"a.png\">\n<hr>\n<img src=\"b.png\">"
 }

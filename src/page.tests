@@ -1,0 +1,41 @@
+// Marks each cid: reference with its purpose, and leaves the others alone.
+fn marked(source: Str) -> Text {
+  rewrite(source, found => "{found.purpose.name}-{try found.address.strip_prefix("cid:")}")
+}
+
+test "a reference is found however its attribute is written" {
+  source = each(
+    `<img src="cid:a">`,
+    `<IMG SRC='cid:a'>`,
+    "<img\nsrc = cid:a>",
+    `<img src=" &#99;id&colon;a ">`,
+    `<img src="cid:a" src="cid:b">`,
+  )
+
+  expect marked(source) == `<img src="picture-a">`
+}
+
+test "each kind of attribute has its purpose" {
+  expect marked("<td background=cid:a>") == `<td background="backdrop-a">`
+  expect marked("<input type=image src=cid:a>") == `<input type="image" src="picture-a">`
+  expect marked("<video poster=cid:a src=cid:b>") == `<video poster="picture-a" src="link-b">`
+  expect marked("<svg><image xlink:href=cid:a />") == `<svg><image xlink:href="picture-a"/>`
+  expect marked("<object data=cid:a>") == `<object data="embedded-a">`
+  expect marked("<a href=cid:a>") == `<a href="link-a">`
+}
+
+test "what only looks like a reference is left as it was written" {
+  source = each(
+    "<P  class=x>[cid:a] &lt;img src=cid:a&gt;\r\n</P >",
+    `<img alt="cid:a" title='<img src=cid:a>'>`,
+    "<!--[if mso]><img src=cid:a><![endif]-->",
+    "<textarea><img src=cid:a></textarea>",
+  )
+
+  expect marked(source) == source
+}
+
+test "a changed tag keeps its other attributes" {
+  expect marked(`<img alt='"Fish" &amp; chips' src=cid:a hidden>`)
+    == `<img alt="&#34;Fish&#34; &#38; chips" src="picture-a" hidden="">`
+}

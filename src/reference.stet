@@ -1,0 +1,19 @@
+// An address in a message's HTML, and what it's there for.
+
+pub type Purpose =
+  | picture   // It's shown in a place of its own.
+  | backdrop  // It's shown behind or around other things.
+  | embedded  // It's shown by a frame or a plug-in, which mail programs don't load.
+  | link      // It isn't an image reference.
+
+pub data Reference { address: Text, purpose: Purpose }
+
+const padding = ascii_set_where(c => c <= ' ')
+
+// Reads `written` as a browser does, which ignores space around an address and line breaks in it.
+pub fn Reference.new(written: Str, purpose: Purpose) -> Reference {
+  address = written.trim_chars(padding).split_in(ascii_set("\t\r\n")).join("")
+  Reference { address, purpose }
+}
+
+expect Reference.new(" cid:a b\r\n\t@c\n", :link).address == "cid:a b@c"
