@@ -1,7 +1,8 @@
-// The files that are saved beside a note's page.
+// The files that are saved beside a note's page and its report.
 import ./names { Names }
 
 pub const page_name = "note.html"
+pub const report_name = "report.txt"
 
 pub data File { name: Text, contents: List<u8> }
 
@@ -10,6 +11,7 @@ pub type Folder { pub readonly files: List<File>, names: Names }
 pub fn Folder.new() -> Folder {
   var names = Names.new()
   _ = names.reserve(page_name)
+  _ = names.reserve(report_name)
   Folder { files: [], names }
 }
 

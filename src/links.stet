@@ -2,7 +2,12 @@
 import ./cid
 import ./folder { Folder }
 import ./message { Part }
-import ./reference { Reference }
+import ./reference { Purpose, Reference }
+
+const picture_placeholder: [u8] = embed "picture_placeholder.svg"
+
+// This one is transparent, so that the text in front of it can still be read.
+const backdrop_placeholder = `<svg xmlns="http://www.w3.org/2000/svg" width="1" height="1"/>`
 
 // The most that the HTML does with a part.
 pub type Usage = unreferenced | linked | shown
@@ -12,10 +17,20 @@ pub data SavedPart { name: Text, is_image: Bool, usage: Usage }
 // Whether the note has to link to this part, since it wouldn't be seen otherwise.
 pub fn SavedPart.is_attachment(self) -> Bool { not (@is_image and @usage == :shown) }
 
+// Why there's no file for a reference.
+pub type Absence = no_such_part | outside
+
+// A file that's saved in place of what `address` names.
+pub data Placeholder { name: Text, address: Text, absence: Absence }
+
 pub type Links {
   pub readonly folder: Folder,
   pub readonly parts: List<SavedPart>,  // in the message's order
+  pub readonly placeholders: List<Placeholder> = [],
   index: cid.Index,
+
+  // Where in `placeholders` each address is, as a backdrop (true) or as anything else (false).
+  placeholder_positions: Map<(Text, Bool), Size> = Map(),
 }
 
 pub fn Links.new(parts: [Part]) -> Links {
@@ -31,12 +46,35 @@ pub fn Links.new(parts: [Part]) -> Links {
 // Returns the name of the file that `found` has to name, or none if it should stay as it is.
 // `group` is that of the HTML that it's in.
 pub fn Links.resolve(edit self, found: Reference, group: Int?) -> Text? {
-  edit part = @parts[try @index.find(found.address, group)]
-  if found.purpose is :picture | :backdrop {
+  if @index.find(found.address, group) is some(at) { return @use_part(at, found.purpose) }
+  if cid.of_address(found.address) is not none { return @stand_in(found, :no_such_part) }
+  if found.purpose == :link { return none }
+
+  // Mail often says background="", which asks for no image.
+  if found.purpose == :backdrop and found.address.is_empty() { return none }
+  @stand_in(found, :outside)
+}
+
+fn Links.use_part(edit self, at: Size, purpose: Purpose) -> Text {
+  edit part = @parts[at]
+  if purpose is :picture | :backdrop {
     part.usage = :shown
   } else if part.usage == :unreferenced {
     part.usage = :linked
   }
 
   part.name
+}
+
+// Returns the name of the placeholder for `found`, and adds it if it's new.
+fn Links.stand_in(edit self, found: Reference, absence: Absence) -> Text {
+  is_backdrop = found.purpose == :backdrop
+  key = (found.address, is_backdrop)
+  if @placeholder_positions.get(key) is some(at) { return @placeholders[at].name }
+
+  drawing = if is_backdrop { backdrop_placeholder.bytes } else { picture_placeholder }
+  name = @folder.add("missing-{@placeholders.size + 1}.svg", drawing)
+  @placeholder_positions[key] = @placeholders.size
+  @placeholders.push(Placeholder { name, address: found.address, absence })
+  name
 }

@@ -35,6 +35,7 @@ fn save(exported: Note, destination: Path) {
 
   file_trees.save_tree_with(destination, options, (edit tree) => {
     tree.add_file(folder.page_name, add => add(exported.page))
+    tree.add_file(folder.report_name, add => add(exported.report))
     for file in exported.links.folder.files { tree.add_file(file.name, add => add(file.contents)) }
   })
 }
@@ -47,6 +48,10 @@ fn run(options: Options) {
   exported = note.from_message(mail)
   save(exported, options.folder.path()) catch e {
     fail Failure.write_failed("can't save the note: {e.detail()}")
+  }
+
+  io.write_stdout(exported.report) catch e {
+    fail Failure.write_failed("the note is saved, but its report can't be printed: {e}")
   }
 }
 

@@ -6,23 +6,35 @@ import ./samples { html, multipart, png }
 
 fn with_tool(scene: fn()) {
   soup = html("<p>Soup</p>")
-  cake = multipart("related", [html("<p>Cake</p>"), png("a", "cake.png", "A")])
+  cake = multipart("related", [html("<img src=cid:a><img src=cid:b>"), png("a", "cake.png", "A")])
   scenarios.run(main, autostart: false, files: [("soup.eml", soup), ("cake.eml", cake)], scene)
 }
 
 test "a message becomes a note, from a file or from standard input" with scenarios {
   with_tool(() => {
-    expect run_command("soup.eml soup") == CommandResult {}
+    done = CommandResult { stdout: "Saved note.html with 0 inline images.\n" }
+    expect run_command("soup.eml soup") == done
     expect read_file("soup/note.html") == "<p>Soup</p>"
-    expect run_command("- tea", input: html("<p>Tea</p>")) == CommandResult {}
+    expect run_command("- tea", input: html("<p>Tea</p>")) == done
     expect read_file("tea/note.html") == "<p>Tea</p>"
   })
 }
 
-test "pictures are saved beside the note" with scenarios {
+test "pictures, placeholders and the report are saved beside the note" with scenarios {
   with_tool(() => {
-    expect run_command("cake.eml cake").exit_code == 0
+    report = """
+      Saved note.html with 1 inline image.
+
+      References to parts that the message doesn't have:
+        missing-1.svg stands for "cid:b"
+
+      """
+
+    expect run_command("cake.eml cake") == CommandResult { stdout: report }
+    expect read_file("cake/report.txt") == report
+    expect read_file("cake/note.html") == `<img src="cake.png"><img src="missing-1.svg">`
     expect read_file("cake/cake.png") == "A"
+    expect read_file("cake/missing-1.svg") is some(drawing) and drawing.contains("Missing image")
   })
 }
 

@@ -3,8 +3,9 @@ import markup
 import ./links { Links }
 import ./message { Message }
 import ./page
+import ./report
 
-pub data Note { page: Text, links: Links }
+pub data Note { page: Text, report: Text, links: Links }
 
 pub fn from_message(mail: Message) -> Note {
   var linked = Links.new(mail.parts), sections = List<Text>()
@@ -16,7 +17,7 @@ pub fn from_message(mail: Message) -> Note {
 
   attachments = linked.parts.filter(part => part.is_attachment()).map(part => part.name)
   if not attachments.is_empty() { sections.push(attachment_list(attachments).into_text()) }
-  Note { page: sections.join("\n<hr>\n"), links: linked }
+  Note { page: sections.join("\n<hr>\n"), report: report.write(linked), links: linked }
 }
 
 fn attachment_list(names: [Text]) -> Html {

@@ -31,7 +31,8 @@ test "parts with the same name and contents are each saved" {
     == ["a.png=A", "a-2.png=A"]
 }
 
-test "a part can't take the page's name" {
+test "a part can't take the name of the page or the report" {
+  expect export([html(""), file("text/plain", "report.txt", "X")]).listing() == ["report-2.txt=X"]
   expect export([html(""), file("text/html", "NOTE.html", "X")]).listing() == ["NOTE-2.html=X"]
 }
 
@@ -62,4 +63,33 @@ test "bodies that use the same ID each show their own picture" {
 
   expect from_message(message.parse(source)).page
     == "<img src=\"a.png\">\n<hr>\n<img src=\"b.png\">"
+}
+
+test "a reference to a missing part names a placeholder, even if a file has that name" {
+  exported = export([
+    html("<img src=cid:a.png><a href=cid:a.png><img src=a.png>"),
+    png("a", "a.png", "A"),
+    file("image/svg+xml", "missing-1.svg", "B"),
+  ])
+
+  expect exported.page.starts_with(
+    `<img src="missing-1-2.svg"><a href="missing-1-2.svg"><img src="missing-2.svg">`
+  )
+  expect exported.links.folder.files.map(saved => saved.name)
+    == ["a.png", "missing-1.svg", "missing-1-2.svg", "missing-2.svg"]
+}
+
+test "an image from outside the message names a placeholder" {
+  address = each("https://example.com/a.png", "//example.com/a", "file:///a.png", "../a.png", "")
+  expect export([html("<img src='{address}'>")]).page == `<img src="missing-1.svg">`
+}
+
+test "a missing backdrop draws nothing behind the text" {
+  files = export([html("<td background=cid:a><img src=cid:a>")]).links.folder.files
+  expect files.map(saved => saved.contents.contains("Missing image")) == [false, true]
+}
+
+test "links to the web, and backgrounds that name nothing, stay as they are" {
+  source = `<a href=https://example.com/a.png><td background="">`
+  expect export([html(source)]).page == source
 }

@@ -1,0 +1,43 @@
+import ./message
+import ./note
+import ./samples { file, html, multipart, png }
+
+fn report_on(parts: [Text]) -> Text {
+  note.from_message(message.parse(multipart("related", parts))).report
+}
+
+test "a complete message has nothing to list" {
+  expect report_on([html("<img src=cid:a>"), png("a", "a.png", "A")])
+    == "Saved note.html with 1 inline image.\n"
+}
+
+test "missing images and attachments are listed" {
+  report = report_on([
+    html("<img src=https://example.com/t.gif><img src=cid:gone><img src=cid:gone><a href=cid:b>"),
+    png("a", "a.png", "A"),
+    png("b", "b.png", "B"),
+    file("application/pdf", "receipt.pdf", "R"),
+  ])
+
+  expect report == """
+    Saved note.html with 0 inline images.
+
+    References to parts that the message doesn't have:
+      missing-2.svg stands for "cid:gone"
+
+    Images from outside the message, which weren't fetched:
+      missing-1.svg stands for "https://example.com/t.gif"
+
+    Images that nothing refers to, kept as attachments:
+      a.png
+
+    Other attachments:
+      b.png
+      receipt.pdf
+
+    """
+}
+
+test "an address can't control the terminal" {
+  expect report_on([html("<img src='cid:a\u{1b}[2J'>")]).ends_with("\"cid:a\u{fffd}[2J\"\n")
+}
