@@ -39,3 +39,12 @@ test "a changed tag keeps its other attributes" {
   expect marked(`<img alt='"Fish" &amp; chips' src=cid:a hidden>`)
     == `<img alt="&#34;Fish&#34; &#38; chips" src="picture-a" hidden="">`
 }
+
+test "references are found in style attributes and style sheets" {
+  expect marked(`<p style="background:url(&quot;cid:a&quot;)">url(cid:b)`)
+    == `<p style="background:url(&#34;backdrop-a&#34;)">url(cid:b)`
+  expect marked("<style><!-- a>b \{ background: url(cid:a&amp;) } --></style>url(cid:b)")
+    == "<style><!-- a>b \{ background: url(backdrop-a&amp;) } --></style>url(cid:b)"
+  expect marked("<svg><style><!---->a>b \{ mask: url(&#99;id:<![CDATA[a]]>) }</style>")
+    == "<svg><style><!---->a&gt;b \{ mask: url(backdrop-a) }</style>"
+}

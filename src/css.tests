@@ -1,0 +1,55 @@
+fn marked(css: Str) -> Text {
+  rewrite(css, found => "{found.purpose.name}-{found.address.percent_encode()}")
+}
+
+test "an address is found however it's written" {
+  expect marked("background:url(a)") == "background:url(backdrop-a)"
+  expect marked(`background: red URL( "a)" ), url('b"')`)
+    == `background: red URL( "backdrop-a%29" ), url('backdrop-b%22')`
+  expect marked(`background:\75rl(\61 \)\é )`) == `background:\75rl(backdrop-a%29%C3%A9)`
+  expect marked("background:url('a\\\nb')") == "background:url('backdrop-ab')"
+  expect marked("background:url(/*a*/b") == "background:url(backdrop-%2F%2Aa%2A%2Fb"
+  expect marked(`mask:image-set("a" type("image/png"), url(b) 2x)`)
+    == `mask:image-set("backdrop-a" type("image/png"), url(backdrop-b) 2x)`
+}
+
+test "fonts and style sheets aren't images" {
+  expect marked("<!-- @import 'a'; @font-face \{ src: url(b) format('c') } p \{ content: url(d) }")
+    == "<!-- @import 'link-a'; @font-face \{ src: url(link-b) format('c') } p \{ content: url(picture-d) }"
+}
+
+test "comments, other strings and the page's own elements are left alone" {
+  css = each(
+    "/* url(a) */ /* url(b)",
+    `content: "url(a) \" url(b)"`,
+    "fill: url(#gradient)",
+    "background: curl(a), url (b)",
+  )
+
+  expect marked(css) == css
+}
+
+test "a string that isn't closed ends with its line" {
+  expect marked("font: 'a\n; background: url(b)") == "font: 'a\n; background: url(backdrop-b)"
+}
+
+table Piece | text: Str {
+  url       | "url("
+  set       | "image-set("
+  close     | ")"
+  quote     | "'"
+  backslash | "\\"
+  digits    | "d800"
+  accent    | "é"
+  slash     | "/"
+  star      | "*"
+  at_sign   | "@"
+  line_feed | "\n"
+}
+
+test "any CSS is scanned to its end, and changes only where it's asked to" (pieces: List<Piece>) {
+  css = pieces.map(piece => piece.text).join("")
+  expect rewrite(css, _ => none) == css
+  replaced = rewrite(css, _ => "x")
+  expect rewrite(replaced, found => if found.address == "x" { none } else { "missed" }) == replaced
+}
