@@ -1,6 +1,6 @@
 // Finds and changes the references in a style sheet or a style attribute.
 import html/css_syntax { is_ident_byte }
-import ./reference { Purpose, Reference }
+import ./reference { Purpose, Reference, Target }
 
 const spaces = ascii_set(" \t\r\n\u{c}")
 
@@ -8,7 +8,7 @@ const spaces = ascii_set(" \t\r\n\u{c}")
 data Span { start: Int, end: Int, purpose: Purpose }
 
 // Works as `page.rewrite` does. Everything but the addresses stays as it was written.
-pub fn rewrite(css: Str, relink: fn(Reference) -> Text?) -> Text {
+pub fn rewrite(css: Str, relink: fn(Reference) -> Target?) -> Text {
   var changed = "", copied = 0
   for span in find_addresses(css) {
     found = Reference.new(unescape(css[span.start..span.end]), span.purpose)
@@ -16,9 +16,9 @@ pub fn rewrite(css: Str, relink: fn(Reference) -> Text?) -> Text {
     // This names an element of the page itself, such as a gradient.
     if found.address.starts_with("#") { continue }
 
-    address = relink(found) else continue
+    target = relink(found) else continue
     changed.add(css[copied..span.start])
-    changed.add(address)
+    changed.add(target.address())
     copied = span.end
   }
 

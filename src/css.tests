@@ -1,5 +1,5 @@
 fn marked(css: Str) -> Text {
-  rewrite(css, found => "{found.purpose.name}-{found.address.percent_encode()}")
+  rewrite(css, found => Target { name: "{found.purpose.name}-{found.address}" })
 }
 
 test "an address is found however it's written" {
@@ -50,6 +50,10 @@ table Piece | text: Str {
 test "any CSS is scanned to its end, and changes only where it's asked to" (pieces: List<Piece>) {
   css = pieces.map(piece => piece.text).join("")
   expect rewrite(css, _ => none) == css
-  replaced = rewrite(css, _ => "x")
-  expect rewrite(replaced, found => if found.address == "x" { none } else { "missed" }) == replaced
+  replaced = rewrite(css, _ => Target { name: "x" })
+  expect rewrite(replaced, found => if found.address == "x" {
+    none
+  } else {
+    Target { name: "missed" }
+  }) == replaced
 }

@@ -2,7 +2,7 @@
 import ./cid
 import ./folder { Folder }
 import ./message { Part }
-import ./reference { Purpose, Reference }
+import ./reference { Purpose, Reference, Target }
 
 const picture_placeholder: [u8] = embed "picture_placeholder.svg"
 
@@ -43,9 +43,9 @@ pub fn Links.new(parts: [Part]) -> Links {
   Links { folder: files, parts: saved, index: cid.Index.new(parts.map(part => part.label)) }
 }
 
-// Returns the name of the file that `found` has to name, or none if it should stay as it is.
+// Returns the file that `found` has to name, or none if it should stay as it is.
 // `group` is that of the HTML that it's in.
-pub fn Links.resolve(edit self, found: Reference, group: Int?) -> Text? {
+pub fn Links.resolve(edit self, found: Reference, group: Int?) -> Target? {
   if @index.find(found.address, group) is some(at) { return @use_part(at, found.purpose) }
   if cid.of_address(found.address) is not none { return @stand_in(found, :no_such_part) }
   if found.purpose == :link { return none }
@@ -55,7 +55,7 @@ pub fn Links.resolve(edit self, found: Reference, group: Int?) -> Text? {
   @stand_in(found, :outside)
 }
 
-fn Links.use_part(edit self, at: Size, purpose: Purpose) -> Text {
+fn Links.use_part(edit self, at: Size, purpose: Purpose) -> Target {
   edit part = @parts[at]
   if purpose is :picture | :backdrop {
     part.usage = :shown
@@ -63,18 +63,20 @@ fn Links.use_part(edit self, at: Size, purpose: Purpose) -> Text {
     part.usage = :linked
   }
 
-  part.name
+  Target { name: part.name }
 }
 
-// Returns the name of the placeholder for `found`, and adds it if it's new.
-fn Links.stand_in(edit self, found: Reference, absence: Absence) -> Text {
+// Returns the placeholder for `found`, and adds it if it's new.
+fn Links.stand_in(edit self, found: Reference, absence: Absence) -> Target {
   is_backdrop = found.purpose == :backdrop
   key = (found.address, is_backdrop)
-  if @placeholder_positions.get(key) is some(at) { return @placeholders[at].name }
+  if @placeholder_positions.get(key) is some(at) {
+    return Target { name: @placeholders[at].name, is_placeholder: true }
+  }
 
   drawing = if is_backdrop { backdrop_placeholder.bytes } else { picture_placeholder }
   name = @folder.add("missing-{@placeholders.size + 1}.svg", drawing)
   @placeholder_positions[key] = @placeholders.size
   @placeholders.push(Placeholder { name, address: found.address, absence })
-  name
+  Target { name, is_placeholder: true }
 }

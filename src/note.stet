@@ -10,9 +10,7 @@ pub data Note { page: Text, report: Text, links: Links }
 pub fn from_message(mail: Message) -> Note {
   var linked = Links.new(mail.parts), sections = List<Text>()
   for body in mail.bodies {
-    sections.push(page.rewrite(body.html, found => {
-      linked.resolve(found, body.group).map(name => name.percent_encode())
-    }))
+    sections.push(page.rewrite(body.html, found => linked.resolve(found, body.group)))
   }
 
   attachments = linked.parts.filter(part => part.is_attachment()).map(part => part.name)

@@ -93,3 +93,14 @@ test "links to the web, and backgrounds that name nothing, stay as they are" {
   source = `<a href=https://example.com/a.png><td background="">`
   expect export([html(source)]).page == source
 }
+
+test "an included picture isn't displaced by a larger one on the web" {
+  exported = export([
+    html("<picture><source srcset=//example.com/a><img src=cid:a srcset='//example.com/b 2x'>"),
+    png("a", "a.png", "A"),
+  ])
+
+  expect exported.page == `<picture><source srcset=""><img src="a.png" srcset="">`
+  expect exported.links.placeholders.map(each_one => each_one.address)
+    == ["//example.com/a", "//example.com/b"]
+}

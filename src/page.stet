@@ -3,11 +3,12 @@ import html
 import html/editing
 import html/scan
 import ./css
-import ./reference { Purpose, Reference }
+import ./reference { Purpose, Reference, Target }
+import ./srcset
 
-// Asks `relink` about each reference, in order. If it returns an address, that takes the old one's
-// place. It has to be percent-encoded. Tags that don't change stay exactly as they were written.
-pub fn rewrite(source: Str, relink: fn(Reference) -> Text?) -> Text {
+// Asks `relink` about each reference, in order. If it returns a file, the reference is pointed at
+// that. Tags that don't change stay exactly as they were written.
+pub fn rewrite(source: Str, relink: fn(Reference) -> Target?) -> Text {
   var page = "", style: html.Tag? = none  // the start tag of the style element that's open
   for span in editing.spans_of(source) {
     written = source[span.lo..span.hi]
@@ -30,19 +31,22 @@ pub fn rewrite(source: Str, relink: fn(Reference) -> Text?) -> Text {
   page
 }
 
-fn rewrite_tag(take tag: html.Tag, relink: fn(Reference) -> Text?) -> html.Tag {
+fn rewrite_tag(take tag: html.Tag, relink: fn(Reference) -> Target?) -> html.Tag {
+  has_fallback = tag.name == "source" or tag.get("src") is not none
   for edit attribute in tag.attributes {
     if attribute.0 == "style" {
       attribute.1 = css.rewrite(attribute.1, relink)
+    } else if attribute.0 == "srcset" {
+      attribute.1 = srcset.rewrite(attribute.1, has_fallback, relink)
     } else if purpose_of(tag.name, attribute.0) is some(purpose) {
-      if relink(Reference.new(attribute.1, purpose)) is some(address) { attribute.1 = address }
+      if relink(Reference.new(attribute.1, purpose)) is some(file) { attribute.1 = file.address() }
     }
   }
 
   tag
 }
 
-fn rewrite_sheet(written: Str, is_in_svg: Bool, relink: fn(Reference) -> Text?) -> Text {
+fn rewrite_sheet(written: Str, is_in_svg: Bool, relink: fn(Reference) -> Target?) -> Text {
   if not is_in_svg { return css.rewrite(scan.normalize_text(written), relink) }
 
   // In SVG, a style sheet is ordinary text, with character references and CDATA sections.

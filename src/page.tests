@@ -1,6 +1,8 @@
 // Marks each cid: reference with its purpose, and leaves the others alone.
 fn marked(source: Str) -> Text {
-  rewrite(source, found => "{found.purpose.name}-{try found.address.strip_prefix("cid:")}")
+  rewrite(source, found => Target {
+    name: "{found.purpose.name}-{try found.address.strip_prefix("cid:")}",
+  })
 }
 
 test "a reference is found however its attribute is written" {
@@ -44,7 +46,7 @@ test "references are found in style attributes and style sheets" {
   expect marked(`<p style="background:url(&quot;cid:a&quot;)">url(cid:b)`)
     == `<p style="background:url(&#34;backdrop-a&#34;)">url(cid:b)`
   expect marked("<style><!-- a>b \{ background: url(cid:a&amp;) } --></style>url(cid:b)")
-    == "<style><!-- a>b \{ background: url(backdrop-a&amp;) } --></style>url(cid:b)"
+    == "<style><!-- a>b \{ background: url(backdrop-a%26amp%3B) } --></style>url(cid:b)"
   expect marked("<svg><style><!---->a>b \{ mask: url(&#99;id:<![CDATA[a]]>) }</style>")
     == "<svg><style><!---->a&gt;b \{ mask: url(backdrop-a) }</style>"
 }
