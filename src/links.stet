@@ -1,6 +1,8 @@
 // Saves a message's parts in a note's folder, and decides which file each reference names.
 import ./cid
+import ./data_url
 import ./folder { Folder }
+import ./formats
 import ./message { Part }
 import ./reference { Purpose, Reference, Target }
 
@@ -18,7 +20,7 @@ pub data SavedPart { name: Text, is_image: Bool, usage: Usage }
 pub fn SavedPart.is_attachment(self) -> Bool { not (@is_image and @usage == :shown) }
 
 // Why there's no file for a reference.
-pub type Absence = no_such_part | outside
+pub type Absence = no_such_part | outside | unreadable
 
 // A file that's saved in place of what `address` names.
 pub data Placeholder { name: Text, address: Text, absence: Absence }
@@ -27,6 +29,7 @@ pub type Links {
   pub readonly folder: Folder,
   pub readonly parts: List<SavedPart>,  // in the message's order
   pub readonly placeholders: List<Placeholder> = [],
+  pub readonly extracted: Map<Text, Text> = Map(),  // the file for each data: address
   index: cid.Index,
 
   // Where in `placeholders` each address is, as a backdrop (true) or as anything else (false).
@@ -52,7 +55,17 @@ pub fn Links.resolve(edit self, found: Reference, group: Int?) -> Target? {
 
   // Mail often says background="", which asks for no image.
   if found.purpose == :backdrop and found.address.is_empty() { return none }
-  @stand_in(found, :outside)
+  if data_url.is_data(found.address) { @extract(found) } else { @stand_in(found, :outside) }
+}
+
+// Returns the file for a data: address, and adds it if it's new.
+fn Links.extract(edit self, found: Reference) -> Target {
+  if @extracted.get(found.address) is some(name) { return Target { name } }
+
+  payload = data_url.decode(found.address) else return @stand_in(found, :unreadable)
+  name = @folder.add(formats.file_name(payload.media_type, "embedded"), payload.contents)
+  @extracted[found.address] = name
+  Target { name }
 }
 
 fn Links.use_part(edit self, at: Size, purpose: Purpose) -> Target {

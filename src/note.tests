@@ -104,3 +104,11 @@ test "an included picture isn't displaced by a larger one on the web" {
   expect exported.links.placeholders.map(each_one => each_one.address)
     == ["//example.com/a", "//example.com/b"]
 }
+
+test "a picture in a data: address is saved as a file, once" {
+  address = "data:image/gif;base64,QUJD"
+  exported = export([html("<img src={address}><p style=background:url({address})>")])
+  expect exported.page == `<img src="embedded.gif"><p style="background:url(embedded.gif)">`
+  expect exported.listing() == ["embedded.gif=ABC"]
+  expect exported.report == "Saved note.html with 1 inline image.\n"
+}

@@ -41,3 +41,13 @@ test "missing images and attachments are listed" {
 test "an address can't control the terminal" {
   expect report_on([html("<img src='cid:a\u{1b}[2J'>")]).ends_with("\"cid:a\u{fffd}[2J\"\n")
 }
+
+test "a damaged data: address is listed by its start" {
+  expect report_on([html("<img src=data:image/png;base64,{"!".repeat(1000)}>")]) == """
+    Saved note.html with 0 inline images.
+
+    Images that are written out in the HTML, but can't be decoded:
+      missing-1.svg stands for "data:image/png;base64,{"!".repeat(37)}…"
+
+    """
+}
