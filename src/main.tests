@@ -2,7 +2,7 @@
 import server/scenarios {
   CommandResult, check_all_or_nothing, check_concurrent, read_file, run_command, write_file,
 }
-import ./samples { html, multipart, png }
+import ./samples { after_policy, html, multipart, png }
 
 fn with_tool(scene: fn()) {
   soup = html("<p>Soup</p>")
@@ -10,13 +10,18 @@ fn with_tool(scene: fn()) {
   scenarios.run(main, autostart: false, files: [("soup.eml", soup), ("cake.eml", cake)], scene)
 }
 
+fn body_of(note_folder: Str) -> Text? {
+  page = try read_file("{note_folder}/note.html")
+  after_policy(page)
+}
+
 test "a message becomes a note, from a file or from standard input" with scenarios {
   with_tool(() => {
     done = CommandResult { stdout: "Saved note.html with 0 inline images.\n" }
     expect run_command("soup.eml soup") == done
-    expect read_file("soup/note.html") == "<p>Soup</p>"
+    expect body_of("soup") == "<p>Soup</p>"
     expect run_command("- tea", input: html("<p>Tea</p>")) == done
-    expect read_file("tea/note.html") == "<p>Tea</p>"
+    expect body_of("tea") == "<p>Tea</p>"
   })
 }
 
@@ -32,7 +37,7 @@ test "pictures, placeholders and the report are saved beside the note" with scen
 
     expect run_command("cake.eml cake") == CommandResult { stdout: report }
     expect read_file("cake/report.txt") == report
-    expect read_file("cake/note.html") == `<img src="cake.png"><img src="missing-1.svg">`
+    expect body_of("cake") == `<img src="cake.png"><img src="missing-1.svg">`
     expect read_file("cake/cake.png") == "A"
     expect read_file("cake/missing-1.svg") is some(drawing) and drawing.contains("Missing image")
   })

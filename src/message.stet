@@ -4,7 +4,7 @@ import extra/mime
 import ./cid
 import ./formats
 
-pub data Message { bodies: List<Body>, parts: List<Part> }
+pub data Message { subject: Text?, bodies: List<Body>, parts: List<Part> }
 
 // A stretch of the message's own text, as HTML. Some mail programs send several.
 // `group` identifies the multipart/related that it's in.
@@ -28,6 +28,7 @@ pub fn parse(source: [u8]) -> Message {
   var groups = Map<Int, Int>()
   find_groups(root, none, edit groups)
   Message {
+    subject: root.headers.get_text("subject"),
     bodies: root.body_parts("text/html")
       .map(part => Body { html: as_html(part), group: groups.get(part.start) }),
     parts: root.attachments().map(part => as_file(part, groups.get(part.start))),

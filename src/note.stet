@@ -15,7 +15,7 @@ pub fn from_message(mail: Message) -> Note {
 
   attachments = linked.parts.filter(part => part.is_attachment()).map(part => part.name)
   if not attachments.is_empty() { sections.push(attachment_list(attachments).into_text()) }
-  Note { page: sections.join("\n<hr>\n"), report: report.write(linked), links: linked }
+  Note { page: page.assemble(mail.subject, sections), report: report.write(linked), links: linked }
 }
 
 fn attachment_list(names: [Text]) -> Html {

@@ -1,6 +1,8 @@
-import ./samples { file, html, multipart, png }
+import ./samples { after_policy, file, html, multipart, png }
 
 fn export(parts: [Text]) -> Note { from_message(message.parse(multipart("related", parts))) }
+
+fn Note.body(self) -> Str { after_policy(@page) }
 
 fn Note.listing(self) -> List<Text> {
   @links.folder.files.map(saved => "{saved.name}={saved.contents.utf8_lossy()}")
@@ -14,7 +16,7 @@ test "parts that nothing refers to are kept, and linked from the note" {
   ])
 
   expect exported.listing() == ["a&b #1.png=A", "receipt.pdf=R"]
-  expect exported.page == """
+  expect exported.body() == """
     <p>Soup</p>
     <hr>
     <h2>Attachments</h2>
@@ -39,7 +41,7 @@ test "a part can't take the name of the page or the report" {
 test "references point at the saved file, which is saved once" {
   exported =
     export([html("<img src=cid:a%40b><td background=cid:a@b>"), png("a@b", "a #1.png", "A")])
-  expect exported.page == `<img src="a%20%231.png"><td background="a%20%231.png">`
+  expect exported.body() == `<img src="a%20%231.png"><td background="a%20%231.png">`
   expect exported.listing() == ["a #1.png=A"]
 }
 
@@ -61,7 +63,7 @@ test "bodies that use the same ID each show their own picture" {
     multipart("related", [html("<img src=cid:x>"), png("x", name, name)])
   }))
 
-  expect from_message(message.parse(source)).page
+  expect from_message(message.parse(source)).body()
     == "<img src=\"a.png\">\n<hr>\n<img src=\"b.png\">"
 }
 
@@ -72,16 +74,15 @@ test "a reference to a missing part names a placeholder, even if a file has that
     file("image/svg+xml", "missing-1.svg", "B"),
   ])
 
-  expect exported.page.starts_with(
-    `<img src="missing-1-2.svg"><a href="missing-1-2.svg"><img src="missing-2.svg">`
-  )
+  expect exported.body()
+    .starts_with(`<img src="missing-1-2.svg"><a href="missing-1-2.svg"><img src="missing-2.svg">`)
   expect exported.links.folder.files.map(saved => saved.name)
     == ["a.png", "missing-1.svg", "missing-1-2.svg", "missing-2.svg"]
 }
 
 test "an image from outside the message names a placeholder" {
   address = each("https://example.com/a.png", "//example.com/a", "file:///a.png", "../a.png", "")
-  expect export([html("<img src='{address}'>")]).page == `<img src="missing-1.svg">`
+  expect export([html("<img src='{address}'>")]).body() == `<img src="missing-1.svg">`
 }
 
 test "a missing backdrop draws nothing behind the text" {
@@ -91,7 +92,7 @@ test "a missing backdrop draws nothing behind the text" {
 
 test "links to the web, and backgrounds that name nothing, stay as they are" {
   source = `<a href=https://example.com/a.png><td background="">`
-  expect export([html(source)]).page == source
+  expect export([html(source)]).body() == source
 }
 
 test "an included picture isn't displaced by a larger one on the web" {
@@ -100,7 +101,7 @@ test "an included picture isn't displaced by a larger one on the web" {
     png("a", "a.png", "A"),
   ])
 
-  expect exported.page == `<picture><source srcset=""><img src="a.png" srcset="">`
+  expect exported.body() == `<picture><source srcset=""><img src="a.png" srcset="">`
   expect exported.links.placeholders.map(each_one => each_one.address)
     == ["//example.com/a", "//example.com/b"]
 }
@@ -108,7 +109,12 @@ test "an included picture isn't displaced by a larger one on the web" {
 test "a picture in a data: address is saved as a file, once" {
   address = "data:image/gif;base64,QUJD"
   exported = export([html("<img src={address}><p style=background:url({address})>")])
-  expect exported.page == `<img src="embedded.gif"><p style="background:url(embedded.gif)">`
+  expect exported.body() == `<img src="embedded.gif"><p style="background:url(embedded.gif)">`
   expect exported.listing() == ["embedded.gif=ABC"]
   expect exported.report == "Saved note.html with 1 inline image.\n"
+}
+
+test "the subject is the note's title" {
+  mail = message.parse("Subject: =?utf-8?Q?Cr=C3=A8me?=\n" + html("<p>"))
+  expect from_message(mail).body() == "<title>Crème</title>\n<p>"
 }

@@ -1,10 +1,48 @@
-// Finds and changes the references in a message's HTML.
+// Turns a message's HTML into a page that displays from a folder.
 import html
+import markup
 import html/editing
 import html/scan
 import ./css
 import ./reference { Purpose, Reference, Target }
 import ./srcset
+
+const separator = "\n<hr>\n"
+
+// A mail program runs no scripts, and a browser shouldn't either, least of all from a local file.
+const head: Html = """
+  <meta charset="utf-8">
+  <meta http-equiv="Content-Security-Policy" content="default-src 'none'; img-src 'self' file:; style-src 'unsafe-inline'; font-src data:; base-uri 'none'; form-action 'none'">
+  """
+
+// Makes one page of `sections`, which came from `rewrite` or are our own.
+pub fn assemble(title: Str?, sections: [Text]) -> Text {
+  var page = sections.map(section => closed(section)).join(separator)
+  title_element: Html = if title is some(words) { "<title>{words}</title>\n" } else { "" }
+  page.insert(editing.place_in_head(page), "{head.text()}\n{title_element.text()}")
+  page
+}
+
+// Ends a comment or an element of raw text that's still open, as in a message that was cut short.
+// It would swallow the sections that follow. Nothing can end a <plaintext>.
+fn closed(section: Str) -> Text {
+  if is_closed(section) { return section }
+
+  var last_tag = ""
+  for token in html.tokenizer(section) {
+    if token is :start(tag) { last_tag = tag.name }
+  }
+
+  endings: List<Text> = ["-->", "]]>", "</{last_tag}>", "--></script>"]
+  section + (endings.first_where(ending => is_closed(section + ending)) else "")
+}
+
+fn is_closed(section: Str) -> Bool {
+  probe = section + separator.trim_end()
+  var ends_in_tag = false
+  for token in html.tokenizer(probe) { ends_in_tag = token is :start(_) }
+  ends_in_tag
+}
 
 // Asks `relink` about each reference, in order. If it returns a file, the reference is pointed at
 // that. Tags that don't change stay exactly as they were written.
@@ -32,13 +70,19 @@ pub fn rewrite(source: Str, relink: fn(Reference) -> Target?) -> Text {
 }
 
 fn rewrite_tag(take tag: html.Tag, relink: fn(Reference) -> Target?) -> html.Tag {
+  // Removing a whole tag could join the text on its two sides into a tag that nothing has checked.
+  name = copy tag.name
+  tag.attributes.retain(attribute => not is_removed(name, attribute.0))
+
+  is_icon = tag.name == "link" and (tag.get("rel") else "").lower_ascii().contains("icon")
   has_fallback = tag.name == "source" or tag.get("src") is not none
   for edit attribute in tag.attributes {
     if attribute.0 == "style" {
       attribute.1 = css.rewrite(attribute.1, relink)
     } else if attribute.0 == "srcset" {
       attribute.1 = srcset.rewrite(attribute.1, has_fallback, relink)
-    } else if purpose_of(tag.name, attribute.0) is some(purpose) {
+    } else if purpose_of(tag.name, attribute.0) is some(usual) {
+      purpose = if is_icon { :backdrop } else { usual }
       if relink(Reference.new(attribute.1, purpose)) is some(file) { attribute.1 = file.address() }
     }
   }
@@ -57,6 +101,14 @@ fn rewrite_sheet(written: Str, is_in_svg: Bool, relink: fn(Reference) -> Target?
 
   escaped.add_html_escaped(css.rewrite(sheet, relink))
   escaped
+}
+
+// The attributes that would keep a note from displaying as it was saved.
+table is_removed(tag: Str, attribute: Str) -> Bool {
+  "base"   | "href"                    => true  // Files wouldn't be looked for beside the note.
+  "meta"   | "charset" or "http-equiv" => true  // The note is UTF-8, and mustn't redirect.
+  "iframe" | "srcdoc"                  => true  // This is a page of its own, with its own references.
+  _        | _                         => false
 }
 
 // Returns none for an attribute that doesn't hold an address, such as an `alt` that quotes one.

@@ -23,6 +23,7 @@ test "each kind of attribute has its purpose" {
   expect marked("<video poster=cid:a src=cid:b>") == `<video poster="picture-a" src="link-b">`
   expect marked("<svg><image xlink:href=cid:a />") == `<svg><image xlink:href="picture-a"/>`
   expect marked("<object data=cid:a>") == `<object data="embedded-a">`
+  expect marked("<link rel=icon href=cid:a>") == `<link rel="icon" href="backdrop-a">`
   expect marked("<a href=cid:a>") == `<a href="link-a">`
 }
 
@@ -49,4 +50,32 @@ test "references are found in style attributes and style sheets" {
     == "<style><!-- a>b \{ background: url(backdrop-a%26amp%3B) } --></style>url(cid:b)"
   expect marked("<svg><style><!---->a>b \{ mask: url(&#99;id:<![CDATA[a]]>) }</style>")
     == "<svg><style><!---->a&gt;b \{ mask: url(backdrop-a) }</style>"
+}
+
+test "attributes that would break the note are removed" {
+  expect marked("<base href=//example.com/ target=_top>") == `<base target="_top">`
+  expect marked("<meta charset=koi8-r><meta name=viewport>") == "<meta><meta name=viewport>"
+  expect marked("<meta http-equiv=refresh content=0>") == `<meta content="0">`
+  expect marked("<iframe srcdoc='<img src=a>'></iframe>") == "<iframe></iframe>"
+  expect marked("<<base href=a>img src=cid:a>") == "<<base>img src=cid:a>"
+}
+
+test "the charset, the policy and the title come first in the head" {
+  expect assemble("Fish & chips", ["<!doctype html><html><head><script></script>"])
+    == "<!doctype html><html><head>{head.text()}\n<title>Fish &amp; chips</title>\n<script></script>"
+}
+
+test "a section that was cut short doesn't swallow the next" {
+  unfinished = each(
+    "<!-- a",
+    "a</",
+    "<style>a",
+    "<textarea>a</text",
+    "<script><!--<script>",
+    "<svg><![CDATA[a",
+    `<img src="a`,
+  )
+
+  page = assemble(none, [marked(unfinished), "<u>"])
+  expect html.tokens(page).last() == :start(html.Tag { name: "u" })
 }

@@ -1,6 +1,11 @@
 // Builds mail for the tests.
 import codec
 
+// Returns what follows the policy that's put in every note's head.
+pub fn after_policy(page: Str) -> Str {
+  page.cut_text("form-action 'none'\">\n").1 else panic("no policy")
+}
+
 pub fn html(markup: Str) -> Text { "Content-Type: text/html; charset=utf-8\n\n{markup}" }
 
 pub fn plain(text: Str) -> Text { "Content-Type: text/plain\n\n{text}" }
