@@ -18,7 +18,7 @@ data Options {
 Options is cli.Cli { message as "MESSAGE", folder as "FOLDER" }
 
 // The ways that a run can fail. Each one holds the message for the user.
-type Failure = read_failed(Text) | write_failed(Text)
+type Failure = damaged(Text) | read_failed(Text) | write_failed(Text)
 
 fn read_message(file: Path?) -> message.Message {
   input = io.reader_or_stdin(file)
@@ -53,6 +53,10 @@ fn run(options: Options) {
   io.write_stdout(exported.report) catch e {
     fail Failure.write_failed("the note is saved, but its report can't be printed: {e}")
   }
+
+  if exported.is_damaged {
+    fail Failure.damaged("the note is saved, but the message is damaged")
+  }
 }
 
 // Prints the message on standard error, with any control characters escaped, and returns the code.
@@ -64,6 +68,7 @@ fn main() -> u8 {
   options = cli.read<Options>("mailnote") catch e { return cli.report(e) }
   run(options) catch failure {
     return match failure {
+      :damaged(text) => report_error(1, text)
       :read_failed(text) => report_error(2, text)
       :write_failed(text) => report_error(3, text)
     }

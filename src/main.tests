@@ -59,6 +59,26 @@ test "a message that can't be read leaves no note" with scenarios {
   })
 }
 
+test "a damaged message is exported as far as it goes, and says so" with scenarios {
+  source = multipart("related", [html("<img src=cid:a>"), png("a", "a.png", "ABCDEF")])
+  with_tool(() => {
+    expect run_command("- out", input: source.cut_text("EVG").0) == CommandResult {
+      exit_code: 1,
+      stdout: """
+        Saved note.html with 1 inline image.
+
+        The message is damaged, so the note may be incomplete:
+          a message ends before its closing boundary, so its last part may be truncated
+          a.png: a part's Base64, quoted-printable or uuencode is damaged
+
+        """,
+      stderr: "mailnote: the note is saved, but the message is damaged\n",
+    }
+
+    expect read_file("out/a.png") == "ABC"
+  })
+}
+
 test "a folder that's in use is left alone" with scenarios {
   with_tool(() => {
     write_file("mine/note.html", "my own words")

@@ -4,14 +4,25 @@ import extra/mime
 import ./cid
 import ./formats
 
-pub data Message { subject: Text?, bodies: List<Body>, parts: List<Part> }
+pub data Message {
+  subject: Text?,
+  bodies: List<Body> = [],
+  parts: List<Part> = [],
+  damage: List<Text> = [],  // what's wrong with its structure or its text
+}
 
 // A stretch of the message's own text, as HTML. Some mail programs send several.
 // `group` identifies the multipart/related that it's in.
 pub data Body { html: Text, group: Int? }
 
 // A picture or another file that came with the message. `wanted_name` may be unsafe, or taken.
-pub data Part { label: cid.Label, wanted_name: Text, is_image: Bool, contents: List<u8> }
+pub data Part {
+  label: cid.Label,
+  wanted_name: Text,
+  is_image: Bool,
+  contents: List<u8>,  // as much as could be decoded
+  damage: Text?,
+}
 
 pub type NotMail {}
 
@@ -22,17 +33,17 @@ NotMail is Shown {
 const limits = mime.Limits { max_header_bytes: system.no_limit, max_parts: system.no_limit }
 
 pub fn parse(source: [u8]) -> Message {
-  (root, _) = mime.parse(source, limits)
+  (root, problems) = mime.parse(source, limits)
   if root.headers.fields().is_empty() { fail NotMail {} }
 
   var groups = Map<Int, Int>()
   find_groups(root, none, edit groups)
-  Message {
-    subject: root.headers.get_text("subject"),
-    bodies: root.body_parts("text/html")
-      .map(part => Body { html: as_html(part), group: groups.get(part.start) }),
-    parts: root.attachments().map(part => as_file(part, groups.get(part.start))),
-  }
+
+  var mail = Message { subject: root.headers.get_text("subject") }
+  for problem in problems { mail.damage.push("{problem}") }
+  for part in root.body_parts("text/html") { mail.add_body(part, groups.get(part.start)) }
+  for part in root.attachments() { mail.parts.push(as_file(part, groups.get(part.start))) }
+  mail
 }
 
 // Maps the offset of each part that's in a multipart/related to the offset of the innermost one.
@@ -42,23 +53,36 @@ fn find_groups(part: mime.Part, group: Int?, edit groups: Map<Int, Int>) {
   for inner in part.parts { find_groups(inner, inner_group, edit groups) }
 }
 
+fn Message.add_body(edit self, part: mime.Part, group: Int?) {
+  // Text that names no charset is read by a guess, which only counts as damage if it shows.
+  text = part.text_strict() catch e {
+    guessed = part.text_lossy()
+    if e is mime.DecodeError(_) or guessed.contains("\u{fffd}") { @damage.push("the text: {e}") }
+    guessed
+  }
+
+  html = if part.headers.content_type() == "text/html" { text } else { plain_as_html(text) }
+  @bodies.push(Body { html, group })
+}
+
+fn plain_as_html(text: Str) -> Text {
+  var html = `<div style="white-space: pre-wrap">`
+  html.add_html_escaped(text)
+  html + "</div>"
+}
+
 fn as_file(part: mime.Part, group: Int?) -> Part {
   id = part.headers.get("content-id").map(field => copy cid.of_field(field))
   media_type = part.headers.content_type()
   wanted_name = formats.file_name(media_type, part.headers.file_name())
-  Part {
-    label: cid.Label { id, group },
-    wanted_name,
-    is_image: formats.is_image(media_type, wanted_name),
-    contents: part.decoded_body_lossy(),
+  is_image = formats.is_image(media_type, wanted_name)
+
+  var damage: Text? = none
+  contents = part.decoded_body_strict() catch e {
+    damage = "{e}"
+    part.decoded_body_lossy()
   }
-}
 
-fn as_html(part: mime.Part) -> Text {
-  text = part.text_lossy()
-  if part.headers.content_type() == "text/html" { return text }
-
-  var html = `<div style="white-space: pre-wrap">`
-  html.add_html_escaped(text)
-  html + "</div>"
+  if is_image and contents.is_empty() { damage = damage else "the image is empty" }
+  Part { label: cid.Label { id, group }, wanted_name, is_image, contents, damage }
 }

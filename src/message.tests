@@ -49,3 +49,15 @@ test "a part has its Content-ID, and shares a group only with the HTML that it's
     == [mail.bodies[0].group, mail.bodies[1].group, none]
   expect mail.bodies[0].group != mail.bodies[1].group
 }
+
+test "text counts as damaged only if some of it is lost" {
+  guessed = parse(concat(["Content-Type: text/html\n\nCr", [0xe8], "me"]))
+  expect guessed.bodies[0].html == "Crème" and guessed.damage == []
+  expect parse(concat([html("Cr"), [0xe8], "me"])).damage.size == 1
+  expect parse("Content-Transfer-Encoding: rot13\n\nFbhc").damage
+    == ["the text: a part's Content-Transfer-Encoding isn't known"]
+}
+
+test "an empty image counts as damaged" {
+  expect parse(png("a", "a.png", "")).parts[0].damage == "the image is empty"
+}

@@ -5,7 +5,7 @@ import ./message { Message }
 import ./page
 import ./report
 
-pub data Note { page: Text, report: Text, links: Links }
+pub data Note { page: Text, report: Text, is_damaged: Bool, links: Links }
 
 pub fn from_message(mail: Message) -> Note {
   var linked = Links.new(mail.parts), sections = List<Text>()
@@ -15,7 +15,18 @@ pub fn from_message(mail: Message) -> Note {
 
   attachments = linked.parts.filter(part => part.is_attachment()).map(part => part.name)
   if not attachments.is_empty() { sections.push(attachment_list(attachments).into_text()) }
-  Note { page: page.assemble(mail.subject, sections), report: report.write(linked), links: linked }
+
+  var damage = copy mail.damage
+  for at, part in mail.parts {
+    if part.damage is some(problem) { damage.push("{linked.parts[at].name}: {problem}") }
+  }
+
+  Note {
+    page: page.assemble(mail.subject, sections),
+    report: report.write(linked, damage),
+    is_damaged: not damage.is_empty(),
+    links: linked,
+  }
 }
 
 fn attachment_list(names: [Text]) -> Html {

@@ -4,9 +4,10 @@ import unicode
 import ./folder
 import ./links { Absence, Links, Placeholder }
 
-pub fn write(linked: Links) -> Text {
+pub fn write(linked: Links, damage: [Text]) -> Text {
   shown = linked.parts.count(part => not part.is_attachment()) + linked.extracted.size
   var report = "Saved {folder.page_name} with {shown.with_noun("inline image", "inline images")}.\n"
+  report.add(section("The message is damaged, so the note may be incomplete", damage))
   for absence in Absence.all {
     stand_ins = linked.placeholders.filter(placeholder => placeholder.absence == absence)
     lines = stand_ins.map(placeholder => describe(placeholder))
