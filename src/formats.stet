@@ -24,12 +24,20 @@ fn format_of_name(name: Str) -> Format? {
 
 // Some mail programs send every file as application/octet-stream, so the name counts too.
 pub fn is_image(media_type: Str, name: Str) -> Bool {
+  if is_message(media_type) { return false }
   media_type.starts_with("image/") or format_of_name(name) is not none
+}
+
+pub fn is_message(media_type: Str) -> Bool { media_type is "message/rfc822" | "message/global" }
+
+fn default_name(media_type: Str) -> Str {
+  if is_message(media_type) { return "message.eml" }
+  if media_type.starts_with("image/") { "image" } else { "attachment" }
 }
 
 // Returns the name to ask for, given the sender's. A picture's ends in a picture's extension.
 pub fn file_name(media_type: Str, given: Str?) -> Text {
-  name = given else if media_type.starts_with("image/") { "image" } else { "attachment" }
+  name = given else default_name(media_type)
   format = format_of_type(media_type) else return name
 
   // A browser knows an SVG file only by its extension. It knows the others by their contents.

@@ -42,8 +42,36 @@ pub fn parse(source: [u8]) -> Message {
   var mail = Message { subject: root.headers.get_text("subject") }
   for problem in problems { mail.damage.push("{problem}") }
   for part in root.body_parts("text/html") { mail.add_body(part, groups.get(part.start)) }
-  for part in root.attachments() { mail.parts.push(as_file(part, groups.get(part.start))) }
+
+  // The message's own parts come first, so that they win if an attached message repeats an ID.
+  attachments = root.attachments()
+  for part in attachments { mail.parts.push(as_file(part, groups.get(part.start))) }
+  for part in attachments { mail.add_images_within(part, 1) }
   mail
+}
+
+// If `part` is an attached message, adds its images, and those of the messages attached to it.
+fn Message.add_images_within(edit self, part: mime.Part, depth: Int) {
+  if not formats.is_message(part.headers.content_type()) { return }
+  if depth > limits.max_depth {
+    @damage.push_unique("{mime.RecoverableError.too_deep}")
+    return
+  }
+
+  if part.parts.first() is some(attached) { return @add_images_of(attached, depth) }
+
+  // One that has a transfer encoding hasn't been parsed yet.
+  decoded = part.decoded_body_lossy()
+  (attached, problems) = mime.parse(decoded, limits)
+  for problem in problems { @damage.push_unique("in an attached message: {problem}") }
+  @add_images_of(attached, depth)
+}
+
+fn Message.add_images_of(edit self, attached: mime.Part, depth: Int) {
+  for part in attached.attachments() {
+    if is_image(part) { @parts.push(as_file(part, none)) }
+    @add_images_within(part, depth + 1)
+  }
 }
 
 // Maps the offset of each part that's in a multipart/related to the offset of the innermost one.
@@ -73,9 +101,7 @@ fn plain_as_html(text: Str) -> Text {
 
 fn as_file(part: mime.Part, group: Int?) -> Part {
   id = part.headers.get("content-id").map(field => copy cid.of_field(field))
-  media_type = part.headers.content_type()
-  wanted_name = formats.file_name(media_type, part.headers.file_name())
-  is_image = formats.is_image(media_type, wanted_name)
+  wanted_name = formats.file_name(part.headers.content_type(), part.headers.file_name())
 
   var damage: Text? = none
   contents = part.decoded_body_strict() catch e {
@@ -83,6 +109,10 @@ fn as_file(part: mime.Part, group: Int?) -> Part {
     part.decoded_body_lossy()
   }
 
-  if is_image and contents.is_empty() { damage = damage else "the image is empty" }
-  Part { label: cid.Label { id, group }, wanted_name, is_image, contents, damage }
+  if is_image(part) and contents.is_empty() { damage = damage else "the image is empty" }
+  Part { label: cid.Label { id, group }, wanted_name, is_image: is_image(part), contents, damage }
+}
+
+fn is_image(part: mime.Part) -> Bool {
+  formats.is_image(part.headers.content_type(), part.headers.file_name() else "")
 }

@@ -1,4 +1,4 @@
-import ./samples { html, multipart, plain, png }
+import ./samples { file, html, multipart, plain, png }
 
 fn bodies(source: [u8]) -> List<Text> { parse(source).bodies.map(body => body.html) }
 
@@ -60,4 +60,32 @@ test "text counts as damaged only if some of it is lost" {
 
 test "an empty image counts as damaged" {
   expect parse(png("a", "a.png", "")).parts[0].damage == "the image is empty"
+}
+
+fn attached(source: Str) -> Text { "Content-Type: message/rfc822\n\n{source}" }
+
+test "an attached message is kept whole, and its images come after the message's own" {
+  inner = multipart("related", [
+    html("Cake"),
+    png("a", "inner.png", "A"),
+    file("application/pdf", "inner.pdf", "B"),
+    attached(png("c", "deeper.png", "C")),
+  ])
+
+  wrapped = each(attached(inner), file("message/rfc822", "message.eml", inner))
+  source = multipart("mixed", [html("Soup"), wrapped, png("a", "own.png", "D")])
+  expect part_names(source) == ["message.eml", "own.png", "inner.png", "deeper.png"]
+  expect parse(source).parts[0].contents == inner.bytes
+  expect bodies(source) == ["Soup"]
+}
+
+test "messages that are nested too deeply to search are reported" {
+  wrapper = each(
+    "Content-Type: message/rfc822\n\n",
+    "Content-Type: message/rfc822\nContent-Transfer-Encoding: quoted-printable\n\n",
+  )
+
+  image = "Content-Type: image/gif\n\nA"
+  expect part_names(wrapper.repeat(99) + image) == ["message.eml", "image.gif"]
+  expect parse(wrapper.repeat(200) + image).damage == ["{mime.RecoverableError.too_deep}"]
 }
