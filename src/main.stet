@@ -1,10 +1,11 @@
-// mailnote MESSAGE FOLDER
+// mailnote [--open] MESSAGE FOLDER
 //
-// This module does the reading and writing. The others only compute.
+// This module does the reading and writing. Apart from browser, the others only compute.
 import cli
 import file_trees
 import io
 import system
+import ./browser
 import ./folder
 import ./message
 import ./note { Note }
@@ -13,12 +14,13 @@ import ./note { Note }
 data Options {
   message: cli.FileOrDash,  // the message, such as an .eml file, or - for standard input
   folder: cli.File,         // the note's folder, which has to be new or empty
+  open: Bool,               // show the note in your browser afterward
 }
 
 Options is cli.Cli { message as "MESSAGE", folder as "FOLDER" }
 
 // The ways that a run can fail. Each one holds the message for the user.
-type Failure = damaged(Text) | read_failed(Text) | write_failed(Text)
+type Failure = damaged(Text) | read_failed(Text) | write_failed(Text) | open_failed(Text)
 
 fn read_message(file: Path?) -> message.Message {
   input = io.reader_or_stdin(file)
@@ -54,6 +56,13 @@ fn run(options: Options) {
     fail Failure.write_failed("the note is saved, but its report can't be printed: {e}")
   }
 
+  if options.open {
+    page: Path = "{options.folder.path()}/{folder.page_name}"
+    browser.open(page) catch e {
+      fail Failure.open_failed("the note is saved, but can't be opened: {e}")
+    }
+  }
+
   if exported.is_damaged {
     fail Failure.damaged("the note is saved, but the message is damaged")
   }
@@ -71,6 +80,7 @@ fn main() -> u8 {
       :damaged(text) => report_error(1, text)
       :read_failed(text) => report_error(2, text)
       :write_failed(text) => report_error(3, text)
+      :open_failed(text) => report_error(4, text)
     }
   }
 

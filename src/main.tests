@@ -1,4 +1,5 @@
 // These tests run the real main on a simulated machine.
+import exec { Script }
 import server/scenarios {
   CommandResult, check_all_or_nothing, check_concurrent, read_file, run_command, write_file,
 }
@@ -97,4 +98,31 @@ test "whatever fails, there's a whole note or none" with scenarios {
 
 test "two exports to one folder don't mix" with scenarios {
   with_tool(() => check_concurrent("soup.eml out", "cake.eml out", busy: ["it's busy"]))
+}
+
+test "--open shows the saved note, and doesn't wait for the browser" with scenarios {
+  with_tool(() => {
+    Exec.register("xdg-open", each(Script {}, Script { steps: [:sleep(1h)] }))
+    expect run_command("cake.eml cake").exit_code == 0
+    expect Exec.calls == []
+
+    began = Clock.now()
+    expect run_command("--open soup.eml soup").exit_code == 0
+    expect Clock.now() - began < 5s
+    expect Exec.calls is [["xdg-open", path]]
+      and path.starts_with("/")
+      and path.ends_with("/soup/note.html")
+  })
+}
+
+test "--open says so if there's no browser, and keeps the note" with scenarios {
+  with_tool(() => {
+    Exec.register("xdg-open", each(Script { code: 3 }, Script { runnable: false }))
+    outcome = run_command("--open soup.eml soup")
+    expect outcome.exit_code == 4
+    expect outcome.stderr.starts_with(
+      "mailnote: the note is saved, but can't be opened: the desktop"
+    )
+    expect body_of("soup") == "<p>Soup</p>"
+  })
 }

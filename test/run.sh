@@ -29,3 +29,14 @@ expect_text err 'no such file or folder'
 
 expect_exit 0 "$PROGRAM" --help
 expect_text out usage
+
+# This stands in for the desktop. Like a browser, it's still running when the program has ended.
+mkdir desktop
+for opener in xdg-open open; do
+  printf '#!/bin/sh\nsleep 2\ncp "$1" shown.part && mv shown.part shown\n' > "desktop/$opener"
+  chmod +x "desktop/$opener"
+done
+
+expect_exit 0 env PATH="$PWD/desktop:$PATH" "$PROGRAM" --open soup.eml -- '-my soup'
+for _ in $(seq 30); do [ -e shown ] || sleep 1; done
+cmp shown './-my soup/note.html'
