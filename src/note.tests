@@ -1,3 +1,4 @@
+import html as tokenizer
 import ./samples { after_policy, file, html, multipart, png }
 
 fn export(parts: [Text]) -> Note { from_message(message.parse(multipart("related", parts))) }
@@ -117,4 +118,130 @@ test "a picture in a data: address is saved as a file, once" {
 test "the subject is the note's title" {
   mail = message.parse("Subject: =?utf-8?Q?Cr=C3=A8me?=\n" + html("<p>"))
   expect from_message(mail).body() == "<title>Crème</title>\n<p>"
+}
+
+// A model of the spec. Each ID has its field and an address that names it, worked out by hand.
+table Id    | field: Str | address: Str {
+  plain     | "<a@b>"    | "cid:a@b"
+  capital   | "<A@b>"    | "CID:%41%40b"
+  percent   | "<a%40b>"  | "cid:a%2540b"
+  bare      | "a"        | "cid:a"
+  file_name | "<a.png>"  | "cid:a.png"
+}
+
+table Name    | text: Str {
+  plain       | "a.png"
+  capital     | "A.PNG"
+  numbered    | "a-2.png"
+  hidden      | ".a.png"
+  outside     | "../a.png"
+  control     | "=?utf-8?Q?a=0A.png?="
+  awkward     | "a') #%41&amp;.png"
+  page        | "note.html"
+  placeholder | "missing-1.svg"
+  empty       | ""
+}
+
+table Place  | before: Str                 | after: Str {
+  source     | `<img src="`                | `">`
+  list       | `<img srcset="`             | ` 2x">`
+  background | `<td background="`          | `">`
+  style      | `<p style="background:url(` | `)">`
+  sheet      | `<style>p{background:url('` | `')}</style>`
+}
+
+data Picture { id: Id?, name: Name, media_type: MediaType }
+
+table MediaType | text: Str {
+  png           | "image/png"
+  svg           | "image/svg+xml"
+  unknown       | "image/x-unknown"
+}
+
+test "matches a model of the spec" (pictures: List<Picture>, references: List<(Id, Place)>) {
+  lines = references.map(((id, place)) => "{place.before}{id.address}{place.after}\n")
+  var parts: List<Text> = [html(lines.join(""))]
+  for at, picture in pictures {
+    id_field = picture.id.map(id => "Content-ID: {id.field}\n") else ""
+    parts.push(id_field + file(picture.media_type.text, picture.name.text, "picture {at}"))
+  }
+
+  exported = export(parts)
+  files = exported.links.folder.files
+  names = files.map(saved => saved.name.lower_ascii()) + ["note.html", "report.txt"]
+  expect Set.of(names).size == names.size
+  expect not names.any(name => name.has('/') or name.has_controls() or name.starts_with("."))
+
+  // Each reference shows the first picture with its ID, or else a placeholder that's listed.
+  var shown = Set<Int>()
+  written = exported.body().lines()
+  for line_at, (id, place) in references {
+    address = written[line_at].trim_prefix(place.before).trim_suffix(place.after)
+    target =
+      files.first_where(saved => saved.name == address.percent_decode()) else panic("no file")
+    if pictures.find_where(picture => picture.id == id) is some(at) {
+      expect target.contents == "picture {at}".bytes
+      shown.add(at)
+    } else {
+      expect target.contents.starts_with("<svg")
+      expect exported.report.contains("\n  {target.name} stands for \"{id.address}\"\n")
+    }
+  }
+
+  // Each picture is saved once, and is listed and linked if and only if it isn't shown.
+  for at in 0..pictures.size {
+    copies = files.filter(saved => saved.contents == "picture {at}".bytes)
+    expect copies.size == 1
+    name = copies[0].name
+    expect exported.report.contains("\n  {name}\n") == not shown.has(at)
+    expect exported.page.contains("<a href=\"./{name.percent_encode()}\">") == not shown.has(at)
+  }
+}
+
+table Scrap   | text: Str {
+  image       | "<img src="
+  cid         | "cid:a"
+  web         | "//example.com/a"
+  open        | "<"
+  close       | ">"
+  quote       | `"`
+  comment     | "<!--"
+  comment_end | "-->"
+  empty_tag   | "</>"
+  style       | "<style>"
+  style_end   | "</style>"
+  svg         | "<svg>"
+  cdata       | "<![CDATA["
+  meta        | "<meta charset=a>"
+  script      | "<script>"
+  url         | "url("
+}
+
+test "however broken the HTML, each img names a saved file" (bodies: List<List<Scrap>>) {
+  sections = bodies.map(scraps => html(scraps.map(scrap => scrap.text).join("")))
+  pictures = [png("a", "a.png", "A"), png("b", "b.png", "B")]
+  exported = from_message(message.parse(multipart("mixed", sections + pictures)))
+  var is_attachment_linked = false
+  for token in tokenizer.tokenizer(exported.page) {
+    :start(tag) = token else continue
+    address = tag.get(if tag.name == "img" { "src" } else { "href" }) else continue
+    name = address.trim_prefix("./")
+    expect exported.links.folder.files.any(saved => saved.name == name)
+    if name == "b.png" { is_attachment_linked = true }
+  }
+
+  expect is_attachment_linked
+}
+
+test "no damage to a message makes the export panic" (position: u16, new_byte: u8?) {
+  body = html("<style>p\{background:url('cid:\\61')}</style><img srcset='cid:a 2x' src=data:,a>")
+  var source = multipart("related", [body, png("a", "a.png", "ABC")]).into_bytes()
+  at = Int(position) % source.size
+  if new_byte is some(byte) { source[at] = byte } else { source.truncate(at) }
+  mail = message.parse(source) catch message.NotMail(_) {
+    expect at <= "Content-Type".size
+    return
+  }
+
+  expect from_message(mail).links.parts.size == mail.parts.size
 }
