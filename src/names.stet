@@ -17,10 +17,29 @@ pub type Names {
   last_numbers: Map<Text, Int> = Map(),
 }
 
+// Whether a name has no slash or control character, and starts with something other than a dot.
+pub spec fn is_safe(name: Str) -> Bool {
+  codes = utf8_chars(name)
+  codes.size > 0 and codes[0] != '.' and every code in codes {
+    code != '/' and code != '\\' and code > 0x1f and not (0x7f <= code <= 0x9f)
+  }
+}
+
 pub fn Names.new() -> Names { Names {} }
+
+pub fn Names.is_taken(self, name: Str) -> Bool { @keys.has(key(name)) }
+
+// Marks a name of our own as taken.
+pub fn Names.set_aside(edit self, name: Str) { @keys.add(key(name)) }
 
 // Returns a safe name that's as close to `wanted` as it can be, and that wasn't returned before.
 pub fn Names.reserve(edit self, wanted: Str) -> Text {
+  claim is_safe(result)
+  claim not (old self).is_taken(result) and @is_taken(result)
+  claim every name: Text {
+    if (old self).is_taken(name) { @is_taken(name) }
+  }
+
   (stem, extension) = split(wanted)
   var name = safe("{stem}{extension}")
   edit number = @last_numbers.get_or_insert(key(name), 1)
@@ -52,6 +71,8 @@ fn split(wanted: Str) -> (Text, Text) {
 
 // Replaces each character that's unsafe where it stands.
 fn safe(name: Str) -> Text {
+  claim is_safe(result)
+
   var chars = name.char_list().map(c => if is_forbidden(c) { '_' } else { c })
   if chars.first() is none | some('.') { chars.insert(0, '_') }
   Text.from_chars(chars)
