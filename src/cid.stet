@@ -3,8 +3,25 @@
 // What a reference can know a part by. `group` identifies the multipart/related that it's in.
 pub data Label { id: List<u8>?, group: Int? }
 
+pub spec fn is_cid(address: [u8]) -> Bool {
+  address.size >= 4
+    and address[0] is 'c' | 'C'
+    and address[1] is 'i' | 'I'
+    and address[2] is 'd' | 'D'
+    and address[3] == ':'
+}
+
+// The rule: a reference matches an ID that equals it once its escapes are decoded, and nothing
+// else.
+pub spec fn refers_to(address: [u8], label: Label) -> Bool {
+  is_cid(address) and label.id is some(id) and id == address[4..].percent_decoded_leniently(false)
+}
+
 // Returns the ID in a Content-ID field, without its angle brackets or a comment after them.
 pub fn of_field(value: [u8]) -> [u8] {
+  claim if value.starts_with("<") and value.ends_with(">") { value == ['<'] + result + ['>'] }
+  claim result == value or value.starts_with(['<'] + result + ['>'])
+
   inner = value.strip_prefix("<") else return value
   (id, some(after)) = inner.cut_last('>') else return value
   if after.is_empty() or after.trim_start().starts_with("(") { id } else { value }
@@ -12,27 +29,52 @@ pub fn of_field(value: [u8]) -> [u8] {
 
 // Returns the ID that an address names, or none if it isn't a cid: reference.
 pub fn of_address(address: [u8]) -> List<u8>? {
+  claim (result is not none) == is_cid(address)
+  claim if result is some(id) { id == address[4..].percent_decoded_leniently(false) }
+
   if address.size < 4 or not address[..4].equals_no_case_ascii("cid:") { return none }
   address[4..].percent_decode_lenient()
 }
 
 // Finds parts by their IDs. Both maps give the position of the first part that has the key.
-pub type Index { anywhere: Map<List<u8>, Size>, in_group: Map<(List<u8>, Int?), Size> }
+pub type Index {
+  pub readonly labels: ProofOnly<List<Label>>,
+  anywhere: Map<List<u8>, Size>,
+  in_group: Map<(List<u8>, Int?), Size>,
+}
+  claim every id, at in @anywhere { at < @labels.size and @labels[at].id == id }
+  claim every key, at in @in_group { at < @labels.size and @labels[at].id == key.0 }
+  claim every label in @labels {
+    if label.id is some(id) { @anywhere.has(id) }
+  }
 
 pub fn Index.new(labels: [Label]) -> Index {
+  claim result.labels == labels
+
   var anywhere = Map<List<u8>, Size>(), in_group = Map<(List<u8>, Int?), Size>()
   for at, label in labels {
+    invariant every id, found in anywhere { found < labels.size and labels[found].id == id }
+    invariant every key, found in in_group { found < labels.size and labels[found].id == key.0 }
+    invariant every done in labels[..at] {
+      if done.id is some(id) { anywhere.has(id) }
+    }
+
     id = label.id else continue
     if not anywhere.has(id) { anywhere[id] = at }
     if not in_group.has((id, label.group)) { in_group[(id, label.group)] = at }
   }
 
-  Index { anywhere, in_group }
+  Index { labels: proof_only(labels), anywhere, in_group }
 }
 
 // Returns the position of the part that `address` refers to, from HTML that's in `group`. IDs
 // should be unique, but a message that was put together from several may repeat them.
 pub fn Index.find(self, address: [u8], group: Int?) -> Size? {
+  claim if result is some(at) { at < @labels.size and refers_to(address, @labels[at]) }
+  claim if result is none {
+    every label in @labels { not refers_to(address, label) }
+  }
+
   id = try of_address(address)
   @in_group.get((id, group)) else @anywhere.get(id)
 }
