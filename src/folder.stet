@@ -21,6 +21,10 @@ pub fn Folder.new() -> Folder {
   Folder { files: [], names }
 }
 
+pub spec fn Folder.has(self, name: Str) -> Bool {
+  any file in @files { file.name == name }
+}
+
 // Adds a file under a safe name of its own, and returns that name.
 pub fn Folder.add(edit self, wanted: Str, take contents: List<u8>) -> Text {
   claim @files == old @files + [File { name: result, contents: old contents }]

@@ -35,10 +35,47 @@ pub type Links {
   // Where in `placeholders` each address is, as a backdrop (true) or as anything else (false).
   placeholder_positions: Map<(Text, Bool), Size> = Map(),
 }
+  // The folder begins with a file for each part. The rest are placeholders and data: pictures.
+  claim @folder.files.size == @parts.size + @placeholders.size + @extracted.size
+  claim every at, part in @parts { @folder.files[at].name == part.name }
+  claim every placeholder in @placeholders { @folder.has(placeholder.name) }
+  claim every _, name in @extracted { @folder.has(name) }
+  claim @index.labels.size == @parts.size
+  claim every key, at in @placeholder_positions {
+    at < @placeholders.size and @placeholders[at].address == key.0
+  }
+
+// Whether the folder begins with these parts, and references are matched against their labels.
+pub spec fn Links.holds(self, parts: [Part]) -> Bool {
+  @parts.size == parts.size and every at, part in parts {
+    @folder.files[at].contents == part.contents and @index.labels[at] == part.label
+  }
+}
+
+// Whether every file of `earlier` is still here, and still belongs to the same part.
+pub spec fn Links.extends(self, earlier: Links) -> Bool {
+  @index.labels == earlier.index.labels
+    and @folder.files.starts_with(earlier.folder.files)
+    and @placeholders.starts_with(earlier.placeholders)
+}
+
+spec fn Links.stands_in(self, target: Target, address: Str) -> Bool {
+  target.is_placeholder and any placeholder in @placeholders {
+    placeholder.name == target.name and placeholder.address == address
+  }
+}
 
 pub fn Links.new(parts: [Part]) -> Links {
+  claim result.holds(parts)
+
   var files = Folder.new(), saved = List<SavedPart>()
-  for part in parts {
+  for at, part in parts {
+    invariant files.files.size == at and saved.size == at
+    invariant every done in 0..at {
+      files.files[done].name == saved[done].name
+        and files.files[done].contents == parts[done].contents
+    }
+
     name = files.add(part.wanted_name, part.contents)
     saved.push(SavedPart { name, is_image: part.is_image, usage: :unreferenced })
   }
@@ -49,6 +86,26 @@ pub fn Links.new(parts: [Part]) -> Links {
 // Returns the file that `found` has to name, or none if it should stay as it is.
 // `group` is that of the HTML that it's in.
 pub fn Links.resolve(edit self, found: Reference, group: Int?) -> Target? {
+  claim @extends(old self)
+
+  // Every image reference names a saved file.
+  claim if result is some(target) { @folder.has(target.name) }
+  claim if result is none {
+    found.purpose == :link or found.purpose == :backdrop and found.address == ""
+  }
+
+  // A cid: reference names the file of a part that it matches, or if there's none, a placeholder.
+  claim if cid.is_cid(found.address) {
+    result is some(target)
+      and if any label in @index.labels { cid.refers_to(found.address, label) } {
+        any at, label in @index.labels {
+          cid.refers_to(found.address, label) and @folder.files[at].name == target.name
+        }
+      } else {
+        @stands_in(target, found.address)
+      }
+  }
+
   if @index.find(found.address, group) is some(at) { return @use_part(at, found.purpose) }
   if cid.of_address(found.address) is not none { return @stand_in(found, :no_such_part) }
   if found.purpose == :link { return none }

@@ -8,6 +8,8 @@ import ./report
 pub data Note { page: Text, report: Text, is_damaged: Bool, links: Links }
 
 pub fn from_message(mail: Message) -> Note {
+  claim result.links.holds(mail.parts)
+
   var linked = Links.new(mail.parts), sections = List<Text>()
   for body in mail.bodies {
     sections.push(page.rewrite(body.html, found => linked.resolve(found, body.group)))
