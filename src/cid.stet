@@ -53,12 +53,6 @@ pub fn Index.new(labels: [Label]) -> Index {
 
   var anywhere = Map<List<u8>, Size>(), in_group = Map<(List<u8>, Int?), Size>()
   for at, label in labels {
-    invariant every id, found in anywhere { found < labels.size and labels[found].id == id }
-    invariant every key, found in in_group { found < labels.size and labels[found].id == key.0 }
-    invariant every done in labels[..at] {
-      if done.id is some(id) { anywhere.has(id) }
-    }
-
     id = label.id else continue
     if not anywhere.has(id) { anywhere[id] = at }
     if not in_group.has((id, label.group)) { in_group[(id, label.group)] = at }

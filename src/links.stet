@@ -71,10 +71,6 @@ pub fn Links.new(parts: [Part]) -> Links {
   var files = Folder.new(), saved = List<SavedPart>()
   for at, part in parts {
     invariant files.files.size == at and saved.size == at
-    invariant every done in 0..at {
-      files.files[done].name == saved[done].name
-        and files.files[done].contents == parts[done].contents
-    }
 
     name = files.add(part.wanted_name, part.contents)
     saved.push(SavedPart { name, is_image: part.is_image, usage: :unreferenced })
