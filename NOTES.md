@@ -18,3 +18,29 @@
 4. No picture is lost or doubled. Every image part is saved exactly once, whether or not anything
    refers to it.
 5. An export never overwrites my files, and never leaves half a note.
+
+## Other rules
+- IDs are case-sensitive, though `cid:` itself isn't. A `#` or a `?` is part of the ID, and so is a
+  `%` that doesn't begin an escape. Space around an address and line breaks in it are ignored.
+- If several parts have one ID, the first in the same multipart/related as the HTML wins. Otherwise
+  the first of the message's own parts does, and then the first in an attached message.
+- The note's own text isn't a part that a reference can match.
+- References are looked for in attributes that hold addresses, in `srcset` and in CSS. Text, `alt`
+  and comments are left alone, including the comments that only Outlook shows.
+- A picture in a `data:` address is saved as a file too, named `embedded`.
+- Links to the web are kept. A link to a missing `cid:` part goes to a placeholder.
+- A missing background's placeholder is transparent. In a `srcset`, a placeholder is left out if the
+  picture has another address, but the report still lists it.
+- Files that aren't images, such as a PDF receipt, are kept as attachments too. So is an image that
+  the HTML only links to, or puts in a frame or an object.
+- An attached message is kept whole as an attachment, and its images are also saved as files.
+  Attachments are saved as they came: the references in them aren't rewritten.
+- A message with no HTML is exported from its plain text. Several bodies are joined in order.
+- The note is UTF-8, and its title is the subject. It tells the browser to run no scripts, send no
+  forms and load nothing but local pictures, so linked style sheets and fonts aren't used.
+- `<base href>`, `<meta charset>`, `<meta http-equiv>` and `<iframe srcdoc>` lose those attributes.
+- A file keeps the sender's name where it can. Leading dots are dropped, unsafe characters become
+  `_`, a stem is cut at 120 bytes, a picture gets a picture's extension, and names that differ only
+  in case are numbered, as in `logo-2.png`.
+- A note's folder and files can be read only by their owner. FOLDER can't be written as `.`.
+- Broken MIME structure or encoding, an empty image, and parts nested over 100 deep count as damage.
