@@ -3,7 +3,8 @@ import codec
 
 // Returns what follows the policy that's put in every note's head.
 pub fn after_policy(page: Str) -> Str {
-  page.cut_text("form-action 'none'\">\n").1 else panic("no policy")
+  policy = page.cut_text(`<meta http-equiv="Content-Security-Policy"`).1 else panic("no policy")
+  policy.cut_text(">\n").1 else panic("the policy doesn't end")
 }
 
 pub fn html(markup: Str) -> Text { "Content-Type: text/html; charset=utf-8\n\n{markup}" }
