@@ -42,5 +42,6 @@
 - A file keeps the sender's name where it can. Leading dots are dropped, unsafe characters become
   `_`, a stem is cut at 120 bytes, a picture gets a picture's extension, and names that differ only
   in case are numbered, as in `logo-2.png`.
-- A note's folder and files can be read only by their owner. FOLDER can't be written as `.`.
+- A note's files can be read only by their owner, and so can a new folder. An empty folder that was
+  already there keeps its permissions. FOLDER can't be written as `.`.
 - Broken MIME structure or encoding, an empty image, and parts nested over 100 deep count as damage.

@@ -19,6 +19,8 @@ OpenError is Shown {
 }
 
 pub fn open(page: Path) {
+  claim never uses files except [files.read, exec.start_detached]
+
   // An absolute path can't be taken for an option or a web address.
   path = io.real_path(page)
   command: Command = if Process.system() == :macos {

@@ -1,9 +1,11 @@
 // These tests run the real main on a simulated machine.
+import codec
 import exec { Script }
 import server/scenarios {
-  CommandResult, check_all_or_nothing, check_concurrent, read_file, run_command, write_file,
+  CommandResult, check_all_or_nothing, check_concurrent, main_host, read_file, run_command,
+  write_file,
 }
-import ./samples { after_policy, html, multipart, png }
+import ./samples { after_policy, file, html, multipart, png }
 
 fn with_tool(scene: fn()) {
   soup = html("<p>Soup</p>")
@@ -41,6 +43,48 @@ test "pictures, placeholders and the report are saved beside the note" with scen
     expect body_of("cake") == `<img src="cake.png"><img src="missing-1.svg">`
     expect read_file("cake/cake.png") == "A"
     expect read_file("cake/missing-1.svg") is some(drawing) and drawing.contains("Missing image")
+  })
+}
+
+// Returns every file on the machine, by its path.
+fn files_on_disk() -> Map<Text, List<u8>> {
+  var files = Map<Text, List<u8>>()
+  main_host().edit_disk(disk => files = disk.files)
+  files
+}
+
+test "a reference to an empty image names a file that's there" with scenarios {
+  source = multipart("related", [html("<img src=cid:a>"), png("a", "a.png", "")])
+  with_tool(() => {
+    expect run_command("- out", input: source).exit_code == 1
+    expect body_of("out") == `<img src="a.png">`
+    expect read_file("out/a.png") == ""
+  })
+}
+
+type Attachments = List<(Text, List<u8>)> where it.size <= 6
+
+test "the disk gains the note's files, and nothing else" (extras: Attachments) with scenarios {
+  var parts: List<Text> = [
+    html("<img src=cid:a><img src=cid:b><td background=//example.com/c><img src=data:,D>"),
+    png("a", "a.png", [0, 255, 13, 10]),
+    file("text/plain", "empty.txt", ""),
+  ]
+
+  for (name, contents) in extras {
+    parts.push(file("application/pdf", "=?utf-8?B?{codec.base64(name)}?=", contents))
+  }
+
+  source = multipart("related", parts)
+  exported = note.from_message(message.parse(source))
+  with_tool(() => {
+    var expected = files_on_disk()
+    expected["out/note.html"] = exported.page.bytes
+    expected["out/report.txt"] = exported.report.bytes
+    for saved in exported.links.folder.files { expected["out/{saved.name}"] = saved.contents }
+
+    expect run_command("- out", input: source).stdout == exported.report
+    expect files_on_disk() == expected
   })
 }
 
