@@ -86,6 +86,44 @@ test "an image from outside the message names a placeholder" {
   expect export([html("<img src='{address}'>")]).body() == `<img src="missing-1.svg">`
 }
 
+// The ways that HTML can ask for an image. ADDRESS stands for its address.
+const image_markup: List<Text> = [
+  "<img src=ADDRESS>",
+  "<img lowsrc=ADDRESS>",
+  "<img srcset='ADDRESS 2x'>",
+  "<image src=ADDRESS>",
+  "<input type=image src=ADDRESS>",
+  "<video poster=ADDRESS></video>",
+  "<svg><image href=ADDRESS /></svg>",
+  "<svg><image xlink:href=ADDRESS /></svg>",
+  "<svg><filter><feImage href=ADDRESS /></filter></svg>",
+  "<svg><filter><feImage xlink:href=ADDRESS /></filter></svg>",
+  "<body background=ADDRESS>",
+  "<table background=ADDRESS>",
+  "<link rel=icon href=ADDRESS>",
+  "<embed src=ADDRESS>",
+  "<iframe src=ADDRESS></iframe>",
+  "<object data=ADDRESS></object>",
+  "<noscript><img src=ADDRESS></noscript>",
+  "<ul style='list-style-image: url(ADDRESS)'>",
+  "<style>@media print \{ p::before \{ content: url(ADDRESS) } }</style>",
+  "<style>p \{ background: -webkit-image-set('ADDRESS' 1x) }</style>",
+  "<svg><style>g \{ mask: url(ADDRESS) }</style></svg>",
+]
+
+test "however an image is asked for, it names its file or a placeholder that's listed" {
+  (address, name) = each(
+    ("cid:a", "a.png"),
+    ("cid:gone", "missing-1.svg"),
+    ("https://example.com/a.png", "missing-1.svg"),
+  )
+
+  exported = export([html(each(image_markup).replace("ADDRESS", address)), png("a", "a.png", "A")])
+  written = exported.page.cut_text("<h2>Attachments").0
+  expect written.contains(name) and not written.contains(address)
+  expect exported.report.contains("missing-1.svg stands for \"{address}\"") == (name != "a.png")
+}
+
 test "a missing backdrop draws nothing behind the text" {
   files = export([html("<td background=cid:a><img src=cid:a>")]).links.folder.files
   expect files.map(saved => saved.contents.contains("Missing image")) == [false, true]

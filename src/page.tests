@@ -23,8 +23,33 @@ test "each kind of attribute has its purpose" {
   expect marked("<video poster=cid:a src=cid:b>") == `<video poster="picture-a" src="link-b">`
   expect marked("<svg><image xlink:href=cid:a />") == `<svg><image xlink:href="picture-a"/>`
   expect marked("<object data=cid:a>") == `<object data="embedded-a">`
+  expect marked("<embed src=cid:a>") == `<embed src="embedded-a">`
+  expect marked("<iframe src=cid:a>") == `<iframe src="embedded-a">`
+  expect marked("<link rel='Shortcut Icon' href=cid:a>")
+    == `<link rel="Shortcut Icon" href="backdrop-a">`
+  expect marked("<link href=cid:a>") == `<link href="link-a">`
+  expect marked("<svg><a xlink:href=cid:a>") == `<svg><a xlink:href="link-a">`
   expect marked("<link rel=icon href=cid:a>") == `<link rel="icon" href="backdrop-a">`
   expect marked("<a href=cid:a>") == `<a href="link-a">`
+}
+
+test "every attribute that shows a picture is taken for one" {
+  (opening, tag, attribute) = each(
+    ("", "img", "src"),
+    ("", "img", "lowsrc"),
+    ("", "image", "src"),
+    ("", "input", "src"),
+    ("", "video", "poster"),
+    ("<svg>", "image", "href"),
+    ("<svg>", "image", "xlink:href"),
+    ("<svg>", "feImage", "href"),
+    ("<svg>", "feImage", "xlink:href"),
+    ("", "img", "srcset"),
+    ("<picture>", "source", "srcset"),
+  )
+
+  expect marked("{opening}<{tag} {attribute}=cid:a>")
+    == "{opening}<{tag.lower_ascii()} {attribute}=\"picture-a\">"
 }
 
 test "what only looks like a reference is left as it was written" {
