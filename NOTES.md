@@ -26,7 +26,9 @@
   the first of the message's own parts does, and then the first in an attached message.
 - The note's own text isn't a part that a reference can match.
 - References are looked for in attributes that hold addresses, in `srcset` and in CSS. Text, `alt`
-  and comments are left alone, including the comments that only Outlook shows.
+  and comments are left alone, including the comments that only Outlook shows. So are references
+  to the page's own elements, such as `url(#fade)`.
+- A style sheet in SVG ends at the first tag inside it, and may lose its `<!-- -->` comments.
 - A picture in a `data:` address is saved as a file too, named `embedded`.
 - Links to the web are kept. A link to a missing `cid:` part goes to a placeholder.
 - A missing background's placeholder is transparent. In a `srcset`, a placeholder is left out if the

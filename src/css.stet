@@ -3,6 +3,7 @@ import html/css_syntax { is_ident_byte }
 import ./reference { Purpose, Reference, Target }
 
 const spaces = ascii_set(" \t\r\n\u{c}")
+const line_breaks = ascii_set("\r\n\u{c}")
 
 // An address that's written at `start..end`, without its quotes.
 data Span { start: Int, end: Int, purpose: Purpose }
@@ -34,7 +35,7 @@ fn find_addresses(css: Str) -> List<Span> {
     if css.bytes[at..].starts_with("/*") {
       at = css.bytes[at + 2..].find_bytes("*/").map(size => at + size + 4) else css.size
     } else if byte is '"' | '\'' {
-      end = end_of_run(css, at + 1, c => c != byte and c != '\n')
+      end = end_of_run(css, at + 1, c => c != byte and not line_breaks.has(c))
       if takes_address(functions.last() else subject) {
         spans.push(Span { start: at + 1, end, purpose: purpose_of(subject) })
       }
@@ -113,11 +114,12 @@ fn read_escape(after: Str) -> (Text, Int) {
   digits = after.bytes.first_items(6)
   size = digits.find_where(c => c.to_digit(16) is none) else digits.size
   code = digits[..size].parse_digits(16) else {
-    escaped = after.first_chars(1)
-    return (if escaped == "\n" { "" } else { escaped }, escaped.size)
+    escaped = if after.starts_with("\r\n") { "\r\n" } else { after.first_chars(1) }
+    return (escaped.trim_chars(line_breaks), escaped.size)
   }
 
   meaning = Char.of(u32(code)) else '\u{fffd}'
+  if after[size..].starts_with("\r\n") { return ("{meaning}", size + 2) }
   ends_with_space = after.get(size) is some(next) and spaces.has(next)
   ("{meaning}", if ends_with_space { size + 1 } else { size })
 }

@@ -30,7 +30,13 @@ test "comments, other strings and the page's own elements are left alone" {
 }
 
 test "a string that isn't closed ends with its line" {
-  expect marked("font: 'a\n; background: url(b)") == "font: 'a\n; background: url(backdrop-b)"
+  end = each("\n", "\r", "\r\n", "\u{c}")
+  expect marked("font: 'a{end}; background: url(b)") == "font: 'a{end}; background: url(backdrop-b)"
+}
+
+test "a line break in an escape doesn't end a string" {
+  end = each("\n", "\r", "\r\n", "\u{c}")
+  expect marked("background:url('a\\{end}b\\63{end}d')") == "background:url('backdrop-abcd')"
 }
 
 table Piece | text: Str {

@@ -98,6 +98,8 @@ const image_markup: List<Text> = [
   "<svg><image xlink:href=ADDRESS /></svg>",
   "<svg><filter><feImage href=ADDRESS /></filter></svg>",
   "<svg><filter><feImage xlink:href=ADDRESS /></filter></svg>",
+  "<svg><rect mask='url(ADDRESS)'/></svg>",
+  "<svg><rect cursor='url(ADDRESS), auto'/></svg>",
   "<body background=ADDRESS>",
   "<table background=ADDRESS>",
   "<link rel=icon href=ADDRESS>",
@@ -131,6 +133,11 @@ test "a missing backdrop draws nothing behind the text" {
 
 test "links to the web, and backgrounds that name nothing, stay as they are" {
   source = `<a href=https://example.com/a.png><td background="">`
+  expect export([html(source)]).body() == source
+}
+
+test "SVG's references to its own elements stay as they are" {
+  source = `<svg><filter><feImage href="#a"/></filter><use href="#a" mask="url(#b)"/></svg>`
   expect export([html(source)]).body() == source
 }
 

@@ -48,24 +48,30 @@ fn is_closed(section: Str) -> Bool {
 // that. Tags that don't change stay exactly as they were written.
 pub fn rewrite(source: Str, relink: fn(Reference) -> Target?) -> Text {
   var page = "", style: html.Tag? = none  // the start tag of the style element that's open
+  var sheet = ""                          // what has been read of that element
   for span in editing.spans_of(source) {
     written = source[span.lo..span.hi]
+    if style is some(tag) and span.token is :start(_) | :end(_) {
+      page.add(rewrite_sheet(replace(edit sheet, ""), tag.foreign, relink))
+      style = none
+
+      // In SVG, a sheet would go on after this tag, with references that nothing has checked.
+      if span.token != :end("style") { page.add("</style>") }
+    }
+
     match span.token {
       :start(tag) => {
         changed = rewrite_tag(tag, relink)
         if changed == tag { page.add(written) } else { page.add(editing.written(changed)) }
+        if tag.name == "style" and not (tag.foreign and tag.is_self_closing) { style = tag }
       }
-      :text(_) if style is some(tag) => page.add(rewrite_sheet(written, tag.foreign, relink))
+      :text(_) if style is not none => sheet.add(written)
+      :comment(_) if not sheet.is_empty() => sheet.add(written)  // In SVG, it can split an address.
       :end(_) | :text(_) | :comment(_) => page.add(written)
     }
-
-    if span.token is :start(tag) {
-      style = if tag.name == "style" { tag } else { none }
-    }
-
-    if span.token is :end(_) { style = none }
   }
 
+  if style is some(tag) { page.add(rewrite_sheet(sheet, tag.foreign, relink)) }
   page
 }
 
@@ -77,13 +83,18 @@ fn rewrite_tag(take tag: html.Tag, relink: fn(Reference) -> Target?) -> html.Tag
   is_icon = tag.name == "link" and (tag.get("rel") else "").lower_ascii().contains("icon")
   has_fallback = tag.name == "source" or tag.get("src") is not none
   for edit attribute in tag.attributes {
-    if attribute.0 == "style" {
+    // SVG has attributes for CSS properties, and these two take images.
+    if attribute.0 is "style" | "mask" | "cursor" {
       attribute.1 = css.rewrite(attribute.1, relink)
     } else if attribute.0 == "srcset" {
       attribute.1 = srcset.rewrite(attribute.1, has_fallback, relink)
     } else if purpose_of(tag.name, attribute.0) is some(usual) {
       purpose = if is_icon { :backdrop } else { usual }
-      if relink(Reference.new(attribute.1, purpose)) is some(file) { attribute.1 = file.address() }
+      found = Reference.new(attribute.1, purpose)
+
+      // A filter can draw an element of the page itself.
+      if name == "feimage" and found.address.starts_with("#") { continue }
+      if relink(found) is some(file) { attribute.1 = file.address() }
     }
   }
 

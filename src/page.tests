@@ -77,6 +77,20 @@ test "references are found in style attributes and style sheets" {
     == "<svg><style><!---->a&gt;b \{ mask: url(backdrop-a) }</style>"
 }
 
+test "a style sheet in SVG is read whole, and ends at the first tag" {
+  expect marked("<svg><style>mask:u<!---->rl(cid:<!-- b -->a)</style>")
+    == "<svg><style>mask:url(backdrop-a)</style>"
+  tag = each("<g/>", "</g>")
+  expect marked("<svg><style>mask:url(cid:a){tag}url(cid:b)</style>")
+    == "<svg><style>mask:url(backdrop-a)</style>{tag}url(cid:b)</style>"
+  expect marked("<svg><style/>url(cid:a)<g>") == "<svg><style/>url(cid:a)<g>"
+}
+
+test "a style sheet that was cut short is rewritten" {
+  opening = each("<style>", "<style/>", "<svg><style>")
+  expect marked("{opening}mask:url(cid:a)") == "{opening}mask:url(backdrop-a)"
+}
+
 test "attributes that would break the note are removed" {
   expect marked("<base href=//example.com/ target=_top>") == `<base target="_top">`
   expect marked("<meta charset=koi8-r><meta name=viewport>") == "<meta><meta name=viewport>"
