@@ -17,6 +17,22 @@ pub spec fn refers_to(address: [u8], label: Label) -> Bool {
   is_cid(address) and label.id is some(id) and id == address[4..].percent_decoded_leniently(false)
 }
 
+// Whether the part at `at` is the one that `address` means, in HTML that's in `group`. Of the parts
+// that it refers to, that's the first in the same multipart/related, or else the first of all.
+pub spec fn is_meant(labels: [Label], at: Int, address: [u8], group: Int?) -> Bool {
+  0 <= at < labels.size and refers_to(address, labels[at]) and every other, label in labels {
+    if refers_to(address, label) {
+      if is_related(label, group) == is_related(labels[at], group) {
+        at <= other
+      } else {
+        is_related(labels[at], group)
+      }
+    }
+  }
+}
+
+spec fn is_related(label: Label, group: Int?) -> Bool { group is not none and label.group == group }
+
 // Returns the ID in a Content-ID field, without its angle brackets or a comment after them.
 pub fn of_field(value: [u8]) -> [u8] {
   claim if value.starts_with("<") and value.ends_with(">") { value == ['<'] + result + ['>'] }
@@ -40,22 +56,44 @@ pub fn of_address(address: [u8]) -> List<u8>? {
 pub type Index {
   pub readonly labels: ProofOnly<List<Label>>,
   anywhere: Map<List<u8>, Size>,
-  in_group: Map<(List<u8>, Int?), Size>,
+  in_group: Map<(List<u8>, Int), Size>,
 }
   claim every id, at in @anywhere { at < @labels.size and @labels[at].id == id }
-  claim every key, at in @in_group { at < @labels.size and @labels[at].id == key.0 }
-  claim every label in @labels {
-    if label.id is some(id) { @anywhere.has(id) }
+  claim every key, at in @in_group {
+    at < @labels.size and @labels[at].id == key.0 and @labels[at].group == key.1
+  }
+  claim every at, label in @labels {
+    if label.id is some(id) { @anywhere.get(id) is some(first) and first <= at }
+  }
+  claim every at, label in @labels {
+    if label.id is some(id) and label.group is some(group) {
+      @in_group.get((id, group)) is some(first) and first <= at
+    }
   }
 
 pub fn Index.new(labels: [Label]) -> Index {
   claim result.labels == labels
 
-  var anywhere = Map<List<u8>, Size>(), in_group = Map<(List<u8>, Int?), Size>()
+  var anywhere = Map<List<u8>, Size>(), in_group = Map<(List<u8>, Int), Size>()
   for at, label in labels {
+    invariant every done, earlier in labels[..at] {
+      if earlier.id is some(id) { anywhere.get(id) is some(first) and first <= done }
+    }
+
+    invariant every done, earlier in labels[..at] {
+      if earlier.id is some(id) and earlier.group is some(group) {
+        in_group.get((id, group)) is some(first) and first <= done
+      }
+    }
+
+    invariant every id, first in anywhere { first < at and labels[first].id == id }
+    invariant every key, first in in_group {
+      first < at and labels[first].id == key.0 and labels[first].group == key.1
+    }
+
     id = label.id else continue
     if not anywhere.has(id) { anywhere[id] = at }
-    if not in_group.has((id, label.group)) { in_group[(id, label.group)] = at }
+    if label.group is some(group) and not in_group.has((id, group)) { in_group[(id, group)] = at }
   }
 
   Index { labels: proof_only(labels), anywhere, in_group }
@@ -64,11 +102,12 @@ pub fn Index.new(labels: [Label]) -> Index {
 // Returns the position of the part that `address` refers to, from HTML that's in `group`. IDs
 // should be unique, but a message that was put together from several may repeat them.
 pub fn Index.find(self, address: [u8], group: Int?) -> Size? {
-  claim if result is some(at) { at < @labels.size and refers_to(address, @labels[at]) }
+  claim if result is some(at) { is_meant(@labels, at, address, group) }
   claim if result is none {
     every label in @labels { not refers_to(address, label) }
   }
 
   id = try of_address(address)
-  @in_group.get((id, group)) else @anywhere.get(id)
+  if group is some(related) and @in_group.get((id, related)) is some(at) { return at }
+  @anywhere.get(id)
 }

@@ -23,7 +23,8 @@ test "nothing else matches" {
 }
 
 test "of parts with the same ID, the first in the HTML's own group wins, or else the first of all" {
-  index = Index.new([1, 2, 2].map(group => Label { id: copy "a".bytes, group }))
+  groups: List<Int?> = [1, 2, 2, none]
+  index = Index.new(groups.map(group => Label { id: copy "a".bytes, group }))
   expect index.find("cid:a", 2) == 1
   expect index.find("cid:a", each(1, 3)) == 0
   expect index.find("cid:a", none) == 0

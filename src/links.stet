@@ -90,12 +90,12 @@ pub fn Links.resolve(edit self, found: Reference, group: Int?) -> Target? {
     found.purpose == :link or found.purpose == :backdrop and found.address == ""
   }
 
-  // A cid: reference names the file of a part that it matches, or if there's none, a placeholder.
+  // A cid: reference names the file of the part that it means, or if there's none, a placeholder.
   claim if cid.is_cid(found.address) {
     result is some(target)
       and if any label in @index.labels { cid.refers_to(found.address, label) } {
-        any at, label in @index.labels {
-          cid.refers_to(found.address, label) and @folder.files[at].name == target.name
+        any at, part in @parts {
+          cid.is_meant(@index.labels, at, found.address, group) and part.name == target.name
         }
       } else {
         @stands_in(target, found.address)

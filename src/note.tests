@@ -68,6 +68,16 @@ test "bodies that use the same ID each show their own picture" {
     == "<img src=\"a.png\">\n<hr>\n<img src=\"b.png\">"
 }
 
+test "an attached message's picture doesn't displace the message's own" {
+  source = multipart("mixed", [
+    html("<img src=cid:x>"),
+    "Content-Type: message/rfc822\n\n" + png("x", "attached.png", "A"),
+    multipart("related", [html(""), png("x", "own.png", "B")]),
+  ])
+
+  expect from_message(message.parse(source)).body().starts_with(`<img src="own.png">`)
+}
+
 test "a reference to a missing part names a placeholder, even if a file has that name" {
   exported = export([
     html("<img src=cid:a.png><a href=cid:a.png><img src=a.png>"),
