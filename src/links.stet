@@ -39,11 +39,32 @@ pub type Links {
   claim @folder.files.size == @parts.size + @placeholders.size + @extracted.size
   claim every at, part in @parts { @folder.files[at].name == part.name }
   claim every placeholder in @placeholders { @folder.has(placeholder.name) }
-  claim every _, name in @extracted { @folder.has(name) }
+  claim every address, name in @extracted {
+    data_url.decode(address) is some(payload) and @has_extra_file(name, payload.contents)
+  }
   claim @index.labels.size == @parts.size
   claim every key, at in @placeholder_positions {
-    at < @placeholders.size and @placeholders[at].address == key.0
+    at < @placeholders.size
+      and @placeholders[at].address == key.0
+      and @placeholders[at].absence == absence_of(key.0)
+      and @has_extra_file(@placeholders[at].name, drawing_for(key.1))
   }
+
+// Whether the folder has this file, and it isn't a part's.
+spec fn Links.has_extra_file(self, name: Str, contents: [u8]) -> Bool {
+  any at, file in @folder.files {
+    at >= @parts.size and file.name == name and file.contents == contents
+  }
+}
+
+spec fn drawing_for(is_backdrop: Bool) -> [u8] {
+  if is_backdrop { backdrop_placeholder.bytes } else { picture_placeholder }
+}
+
+spec fn absence_of(address: Str) -> Absence {
+  if cid.is_cid(address) { return :no_such_part }
+  if data_url.has_data_scheme(address) { :unreadable } else { :outside }
+}
 
 // Whether the folder begins with these parts, and references are matched against their labels.
 pub spec fn Links.holds(self, parts: [Part]) -> Bool {
@@ -59,10 +80,15 @@ pub spec fn Links.extends(self, earlier: Links) -> Bool {
     and @placeholders.starts_with(earlier.placeholders)
 }
 
-spec fn Links.stands_in(self, target: Target, address: Str) -> Bool {
-  target.is_placeholder and any placeholder in @placeholders {
-    placeholder.name == target.name and placeholder.address == address
-  }
+// Whether `target` is a placeholder's drawing, and is recorded with the address that it stands for.
+spec fn Links.stands_in(self, target: Target, found: Reference) -> Bool {
+  target.is_placeholder
+    and @has_extra_file(target.name, drawing_for(found.purpose == :backdrop))
+    and any placeholder in @placeholders {
+      placeholder.name == target.name
+        and placeholder.address == found.address
+        and placeholder.absence == absence_of(found.address)
+    }
 }
 
 pub fn Links.new(parts: [Part]) -> Links {
@@ -79,6 +105,10 @@ pub fn Links.new(parts: [Part]) -> Links {
   Links { folder: files, parts: saved, index: cid.Index.new(parts.map(part => part.label)) }
 }
 
+spec fn asks_for_image(found: Reference) -> Bool {
+  found.purpose != :link and not (found.purpose == :backdrop and found.address == "")
+}
+
 // Returns the file that `found` has to name, or none if it should stay as it is.
 // `group` is that of the HTML that it's in.
 pub fn Links.resolve(edit self, found: Reference, group: Int?) -> Target? {
@@ -86,20 +116,42 @@ pub fn Links.resolve(edit self, found: Reference, group: Int?) -> Target? {
 
   // Every image reference names a saved file.
   claim if result is some(target) { @folder.has(target.name) }
-  claim if result is none {
-    found.purpose == :link or found.purpose == :backdrop and found.address == ""
-  }
+  claim (result is none) == (not cid.is_cid(found.address) and not asks_for_image(found))
 
   // A cid: reference names the file of the part that it means, or if there's none, a placeholder.
   claim if cid.is_cid(found.address) {
     result is some(target)
       and if any label in @index.labels { cid.refers_to(found.address, label) } {
-        any at, part in @parts {
+        not target.is_placeholder and any at, part in @parts {
           cid.is_meant(@index.labels, at, found.address, group) and part.name == target.name
         }
       } else {
-        @stands_in(target, found.address)
+        @stands_in(target, found)
       }
+  }
+
+  // Any other image names the picture that's written out in its address, or else a placeholder.
+  claim if not cid.is_cid(found.address) and result is some(target) {
+    match data_url.decode(found.address) {
+      some(payload) => not target.is_placeholder and @has_extra_file(target.name, payload.contents)
+      none => @stands_in(target, found)
+    }
+  }
+
+  // No reference gets the file of a part that it doesn't refer to, or makes that part count as
+  // used.
+  claim every at, part in @parts {
+    if not cid.refers_to(found.address, @index.labels[at]) {
+      result?.name != part.name and part == (old @parts)[at]
+    }
+  }
+
+  // A part counts as shown only once it's been given to a picture or a backdrop. Until then, the
+  // note links to it.
+  claim every at, part in @parts {
+    (part.usage == :shown)
+      == ((old @parts)[at].usage == :shown
+        or result?.name == part.name and found.purpose is :picture | :backdrop)
   }
 
   if @index.find(found.address, group) is some(at) { return @use_part(at, found.purpose) }
@@ -113,6 +165,8 @@ pub fn Links.resolve(edit self, found: Reference, group: Int?) -> Target? {
 
 // Returns the file for a data: address, and adds it if it's new.
 fn Links.extract(edit self, found: Reference) -> Target {
+  proved require data_url.has_data_scheme(found.address)
+
   if @extracted.get(found.address) is some(name) { return Target { name } }
 
   payload = data_url.decode(found.address) else return @stand_in(found, :unreadable)
@@ -134,6 +188,8 @@ fn Links.use_part(edit self, at: Size, purpose: Purpose) -> Target {
 
 // Returns the placeholder for `found`, and adds it if it's new.
 fn Links.stand_in(edit self, found: Reference, absence: Absence) -> Target {
+  proved require absence == absence_of(found.address)
+
   is_backdrop = found.purpose == :backdrop
   key = (found.address, is_backdrop)
   if @placeholder_positions.get(key) is some(at) {
