@@ -9,6 +9,7 @@ pub data Note { page: Text, report: Text, is_damaged: Bool, links: Links }
 
 pub fn from_message(mail: Message) -> Note {
   claim result.links.holds(mail.parts)
+  claim report.lists_all(result.report, result.links)
 
   var linked = Links.new(mail.parts), sections = List<Text>()
   for body in mail.bodies {

@@ -2,20 +2,76 @@
 import printf
 import unicode
 import ./folder
-import ./links { Absence, Links, Placeholder }
+import ./links { Absence, Links, Placeholder, SavedPart }
+
+// Whether `report` lists each placeholder with its address, and each part that isn't shown.
+pub spec fn lists_all(report: [u8], linked: Links) -> Bool {
+  lists_placeholders(report, linked.placeholders) and lists_attachments(report, linked.parts)
+}
+
+spec fn lists_placeholders(report: [u8], placeholders: [Placeholder]) -> Bool {
+  every placeholder in placeholders { has_entry(report, entry_for(placeholder)) }
+}
+
+spec fn lists_attachments(report: [u8], parts: [SavedPart]) -> Bool {
+  every part in parts {
+    if not part.is_image or part.usage != :shown { has_entry(report, part.name.bytes + ['\n']) }
+  }
+}
+
+// Whether `report` has an indented line that begins with `start`.
+spec fn has_entry(report: [u8], start: [u8]) -> Bool {
+  opaque
+  report.contains("\n  ".bytes + start)
+}
+
+// How a placeholder's entry begins. Only a damaged or unprintable address may be left out.
+spec fn entry_for(placeholder: Placeholder) -> [u8] {
+  start = placeholder.name.bytes + ` stands for "`.bytes
+  is_printable = not placeholder.address.chars.remaining().any(c => c.is_unsafe_to_print())
+  if placeholder.absence == :unreadable or not is_printable { return start }
+  start + placeholder.address.bytes + ['"', '\n']
+}
 
 pub fn write(linked: Links, damage: [Text]) -> Text {
+  claim lists_all(result, linked)
+
   shown = linked.parts.count(part => not part.is_attachment()) + linked.extracted.size
   var report = "Saved {folder.page_name} with {shown.with_noun("inline image", "inline images")}.\n"
-  report.add(section("The message is damaged, so the note may be incomplete", damage))
-  for absence in Absence.all {
-    stand_ins = linked.placeholders.filter(placeholder => placeholder.absence == absence)
+  problems = damage.map(problem => printable(problem))
+  add_section(edit report, "The message is damaged, so the note may be incomplete", problems)
+  add_placeholders(edit report, linked.placeholders)
+  add_attachments(edit report, linked.parts)
+  report
+}
+
+fn add_placeholders(edit report: Text, placeholders: [Placeholder]) {
+  claim lists_placeholders(report, placeholders)
+
+  for at, absence in Absence.all {
+    invariant every placeholder in placeholders {
+      if Int(placeholder.absence) < at { has_entry(report, entry_for(placeholder)) }
+    }
+
+    stand_ins = placeholders.filter(placeholder => placeholder.absence == absence)
     lines = stand_ins.map(placeholder => describe(placeholder))
-    report.add(section(heading(absence), lines))
+    add_section(edit report, heading(absence), lines)
+    prove every i, placeholder in stand_ins { has_entry(report, entry_for(placeholder)) } by {
+      entry_begins(report, lines[i].bytes + ['\n'], entry_for(placeholder))
+    }
   }
+}
+
+fn add_attachments(edit report: Text, parts: [SavedPart]) {
+  claim report.starts_with(old report)
+  claim lists_attachments(report, parts)
 
   var unreferenced = List<Text>(), others = List<Text>()
-  for part in linked.parts {
+  for at, part in parts {
+    invariant every done in parts[..at] {
+      if done.is_attachment() { unreferenced.has(done.name) or others.has(done.name) }
+    }
+
     if part.is_image and part.usage == :unreferenced {
       unreferenced.push(part.name)
     } else if part.is_attachment() {
@@ -23,17 +79,21 @@ pub fn write(linked: Links, damage: [Text]) -> Text {
     }
   }
 
-  report.add(section("Images that nothing refers to, kept as attachments", unreferenced))
-  report.add(section("Other attachments", others))
-  report
+  add_section(edit report, "Images that nothing refers to, kept as attachments", unreferenced)
+  add_section(edit report, "Other attachments", others)
 }
 
 fn describe(placeholder: Placeholder) -> Text {
+  claim (result.bytes + ['\n']).starts_with(entry_for(placeholder))
+
   // A data: address can be megabytes long, and only its start means anything to a reader.
   address = placeholder.address
   quoted = if placeholder.absence == :unreadable { unicode.truncate(address, 60) } else { address }
-  "{placeholder.name} stands for \"{quoted}\""
+  "{placeholder.name} stands for \"{printable(quoted)}\""
 }
+
+// What the sender wrote mustn't add lines or control a terminal. File names are safe already.
+fn printable(text: Str) -> Text { printf.replace_control_chars(text) }
 
 table heading(absence: Absence) -> Str {
   :no_such_part => "References to parts that the message doesn't have"
@@ -41,8 +101,28 @@ table heading(absence: Absence) -> Str {
   :unreadable   => "Images that are written out in the HTML, but can't be decoded"
 }
 
-// The sender wrote some of each line, so it mustn't be able to add lines or control a terminal.
-fn section(title: Str, lines: [Text]) -> Text {
-  if lines.is_empty() { return "" }
-  "\n{title}:\n" + lines.map(line => "  {printf.replace_control_chars(line)}\n").join("")
+fn add_section(edit report: Text, title: Str, lines: [Text]) {
+  claim report.starts_with(old report)
+  claim every line in lines { has_entry(report, line.bytes + ['\n']) }
+
+  if lines.is_empty() { return }
+  report.add("\n{title}:\n")
+  for at, line in lines {
+    invariant report.starts_with(old report) and report.ends_with("\n")
+    invariant every done in lines[..at] { has_entry(report, done.bytes + ['\n']) }
+
+    spec before = report.bytes
+    report.add("  {line}\n")
+    prove appears_at(report, "\n  ".bytes + (line.bytes + ['\n']), before.size - 1)
+  }
+}
+
+// Adding to a report loses none of its entries.
+proof fn entry_stays(earlier: [u8], report: [u8], start: [u8]) {
+  about has_entry(earlier, start), has_entry(report, start)
+  claim if report.starts_with(earlier) and has_entry(earlier, start) { has_entry(report, start) }
+}
+
+proof fn entry_begins(report: [u8], entry: [u8], start: [u8]) {
+  claim if has_entry(report, entry) and entry.starts_with(start) { has_entry(report, start) }
 }

@@ -42,6 +42,13 @@ test "an address can't control the terminal" {
   expect report_on([html("<img src='cid:a\u{1b}[2J'>")]).ends_with("\"cid:a\u{fffd}[2J\"\n")
 }
 
+test "nor can a file's name, or what's said about damage" {
+  parts = message.parse(png("a", "a.png", "A")).parts
+  renamed = message.Part { ..parts[0], wanted_name: "a\n\u{202e}\u{2028}\u{9b}.png" }
+  expect write(Links.new([renamed]), []).ends_with(":\n  a____.png\n")
+  expect write(Links.new([]), ["a\n\u{1b}b"]).ends_with(":\n  a\u{fffd}\u{fffd}b\n")
+}
+
 test "a damaged data: address is listed by its start" {
   expect report_on([html("<img src=data:image/png;base64,{"!".repeat(1000)}>")]) == """
     Saved note.html with 0 inline images.
