@@ -89,3 +89,98 @@ test "messages that are nested too deeply to search are reported" {
   expect part_names(wrapper.repeat(99) + image) == ["message.eml", "image.gif"]
   expect parse(wrapper.repeat(200) + image).damage == ["{mime.RecoverableError.too_deep}"]
 }
+
+test "an attached message's picture is found by its name, if its type says nothing" {
+  inner = multipart("mixed", [
+    file("application/octet-stream", "photo.png", "A"),
+    file("application/octet-stream", "notes.bin", "B"),
+  ])
+
+  expect part_names(attached(inner)) == ["message.eml", "photo.png"]
+}
+
+test "damage in an attached message is reported, and its images are still found" {
+  cut_short = multipart("mixed", [png("a", "a.png", "A")]).trim_suffix("--mixed--\n")
+  mail = parse(file("message/rfc822", "message.eml", cut_short))
+  expect mail.parts.map(part => part.wanted_name) == ["message.eml", "a.png"]
+  expect mail.damage == ["in an attached message: {mime.RecoverableError.missing_final_boundary}"]
+}
+
+test "a part's ID comes from its Content-ID alone, however that's laid out" {
+  field = each("Content-ID: <a@b>", "content-id:<a@b> ", "CONTENT-ID:\r\n\t<a@b> (logo)")
+  expect parse("{field}\nContent-Type: image/png\n\nA").parts[0].label.id == "a@b".bytes
+
+  other = each("Content-Location", "Message-ID", "X-Attachment-Id")
+  expect parse("{other}: <a@b>\nContent-Type: image/png\n\nA").parts[0].label.id is none
+}
+
+table Leaf     | header: Str                                   | is_image: Bool {
+  inline_image | "Content-Type: image/png"                     | true
+  rare_image   | "Content-Type: IMAGE/X-Unknown; name=a.txt"   | true
+  by_type_name | "Content-Type: application/octet-stream; name=photo.png" | true
+  by_file_name | "Content-Type: text/plain\nContent-Disposition: inline; filename=A.JPG" | true
+  document     | "Content-Type: application/pdf; name=png.pdf" | false
+}
+
+table Multipart | subtype: Str {
+  mixed         | "mixed"
+  related       | "related"
+  alternative   | "alternative"
+  signed        | "signed"
+  digest        | "digest"
+  unknown       | "x-unknown"
+}
+
+type Wrapping = plain | global | encoded
+
+// These build a message from the inside out. `join` and `attach` take the last few parts so far.
+type Step = add(Leaf) | add_text | join(Multipart, Few) | attach(Wrapping, Few)
+type Few = Int where 1 <= it <= 3
+type Steps = List<Step> where it.size <= 24
+
+// A part as it's sent, with the numbers of the images that are in it at any depth.
+data Built { source: Text, images: List<Int> = [] }
+
+fn joined(subtype: Str, boundary: Str, parts: [Built]) -> Built {
+  var source = "Content-Type: multipart/{subtype}; boundary={boundary}\n\n"
+  for part in parts { source.add("--{boundary}\n{part.source}\n") }
+  Built { source: source + "--{boundary}--\n", images: parts.flat_map(part => part.images) }
+}
+
+fn build(steps: [Step]) -> Built {
+  var parts: List<Built> = [Built { source: html("Soup") }]
+  for at, step in steps {
+    parts.push(match step {
+      :add(leaf) => Built {
+        source: "Content-ID: <{at}>\n{leaf.header}\n\npart {at}",
+        images: if leaf.is_image { [at] } else { [] },
+      }
+      :add_text => Built { source: html("Cake") }
+      :join(kind, count) =>
+        joined(kind.subtype, "b{at}x", parts.split_off(max(parts.size - count, 0)))
+      :attach(wrapping, count) => {
+        inner = joined("mixed", "b{at}x", parts.split_off(max(parts.size - count, 0)))
+        source = match wrapping {
+          :plain => attached(inner.source)
+          :global => "Content-Type: message/global\n\n{inner.source}"
+          :encoded => file("message/rfc822", "photo.png", inner.source)
+        }
+
+        Built { source, images: inner.images }
+      }
+    })
+  }
+
+  joined("mixed", "top", parts)
+}
+
+test "however parts are nested, each image is found once, with its own ID" (steps: Steps) {
+  built = build(steps)
+  mail = parse(built.source)
+  found = mail.parts.filter(part => part.is_image).map(part => {
+    "{(part.label.id else []).utf8_lossy()}: {part.contents.utf8_lossy()}"
+  })
+
+  expect found.sorted() == built.images.map(at => "{at}: part {at}").sorted()
+  expect mail.damage == []
+}
