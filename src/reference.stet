@@ -20,7 +20,15 @@ pub fn Reference.new(written: Str, purpose: Purpose) -> Reference {
 pub data Target { name: Text, is_placeholder: Bool = false }
 
 // This has no quotes, brackets, commas or spaces, so it needs no escaping in HTML or CSS.
-pub fn Target.address(self) -> Text { @name.percent_encode() }
+pub fn Target.address(self) -> Text {
+  // A browser reads it as that file's name, and never as a scheme, a folder or a fragment.
+  claim result.bytes.percent_decoded(false) == some(@name.bytes)
+  claim every byte in result.bytes {
+    byte is 'a'..='z' | 'A'..='Z' | '0'..='9' | '-' | '.' | '_' | '~' | '%'
+  }
+
+  @name.percent_encode()
+}
 
 expect Target { name: `a:b ('c'), "d"#&` }.address() == "a%3Ab%20%28%27c%27%29%2C%20%22d%22%23%26"
 expect Reference.new(" cid:a b\r\n\t@c\n", :link).address == "cid:a b@c"
