@@ -24,7 +24,8 @@
   `%` that doesn't begin an escape. Space around an address and line breaks in it are ignored.
 - If several parts have one ID, the first in the same multipart/related as the HTML wins. Otherwise
   the first of the message's own parts does, and then the first in an attached message.
-- The note's own text isn't a part that a reference can match.
+- The note's own text isn't a part that a reference can match, unless the sender gave it a file
+  name. Then it's saved as an attachment too.
 - References are looked for in attributes that hold addresses, in `srcset` and in CSS. Text, `alt`
   and comments are left alone, including the comments that only Outlook shows. So are references
   to the page's own elements, such as `url(#fade)`.

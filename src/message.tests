@@ -99,6 +99,17 @@ test "an attached message's picture is found by its name, if its type says nothi
   expect part_names(attached(inner)) == ["message.eml", "photo.png"]
 }
 
+test "an attached message's picture isn't related to the note's HTML" {
+  mail = parse(multipart("related", [html(""), attached(png("a", "a.png", "A"))]))
+  expect mail.parts[1].label == cid.Label { id: copy "a".bytes, group: none }
+}
+
+test "the note's own text is a part only if it has a file name" {
+  expect part_names("Content-ID: <a>\n" + html("Soup")) == []
+  named = "Content-ID: <a>\nContent-Type: text/html; name=soup.html\n\nSoup"
+  expect bodies(named) == ["Soup"] and part_names(named) == ["soup.html"]
+}
+
 test "damage in an attached message is reported, and its images are still found" {
   cut_short = multipart("mixed", [png("a", "a.png", "A")]).trim_suffix("--mixed--\n")
   mail = parse(file("message/rfc822", "message.eml", cut_short))
