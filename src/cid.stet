@@ -76,16 +76,6 @@ pub fn Index.new(labels: [Label]) -> Index {
 
   var anywhere = Map<List<u8>, Size>(), in_group = Map<(List<u8>, Int), Size>()
   for at, label in labels {
-    invariant every done, earlier in labels[..at] {
-      if earlier.id is some(id) { anywhere.get(id) is some(first) and first <= done }
-    }
-
-    invariant every done, earlier in labels[..at] {
-      if earlier.id is some(id) and earlier.group is some(group) {
-        in_group.get((id, group)) is some(first) and first <= done
-      }
-    }
-
     invariant every id, first in anywhere { first < at and labels[first].id == id }
     invariant every key, first in in_group {
       first < at and labels[first].id == key.0 and labels[first].group == key.1

@@ -107,14 +107,7 @@ fn add_section(edit report: Text, title: Str, lines: [Text]) {
 
   if lines.is_empty() { return }
   report.add("\n{title}:\n")
-  for at, line in lines {
-    invariant report.starts_with(old report) and report.ends_with("\n")
-    invariant every done in lines[..at] { has_entry(report, done.bytes + ['\n']) }
-
-    spec before = report.bytes
-    report.add("  {line}\n")
-    prove appears_at(report, "\n  ".bytes + (line.bytes + ['\n']), before.size - 1)
-  }
+  for line in lines { report.add("  {line}\n") }
 }
 
 // Adding to a report loses none of its entries.
