@@ -36,23 +36,41 @@ note in your browser, by `xdg-open`, or `open` on a Mac.
 
 ## What's proved
 
-The proofs are about the list of files that's worked out for a note, before it's written.
+These hold for each part and each reference that's found. Finding them is only tested.
 
-- Each image reference that's found is given the name of a file in that list. The exception is an
-  empty background, which asks for no image.
 - A `cid:` reference is given the file of a part whose Content-ID, without its angle brackets,
-  equals the reference with its escapes decoded. If there's no such part, it's given a placeholder
-  that's recorded with that address.
+  equals the reference with its escapes decoded. Of several, it's the first in the HTML's own
+  multipart/related, or else the first that was found. If there's none, it's given a placeholder.
+- Any other image is given the picture that's decoded from its `data:` address, or else a
+  placeholder. It's never given a part's file. The exception is an empty background, which asks for
+  no image. Which addresses are images, and how a `data:` address is decoded, are only tested.
+- The address that's made for a file decodes to that file's name, and needs no escaping.
+- The report lists every placeholder by its name, and with its whole address, unless that's a
+  damaged `data:` address or has unprintable characters. It also lists every part other than the
+  images that were given to a picture or a background. The headings are only tested.
 - No name has a slash or a control character, or starts with a dot. No two are equal, and none is
   `note.html` or `report.txt`.
-- Each part that's found has one file of its own, with its contents, whatever refers to it.
+- Each part has one file of its own, with its contents, whatever refers to it.
+- Unless the command says that reading or writing failed, the page, the report and each of those
+  files were handed to `add_to_tree`, with their contents, and nothing else was. That function
+  always asks Stet's library to write a file of that name. That the bytes reach the disk is only
+  tested.
+- Apart from starting the browser, the command changes the disk only by having that library save
+  FOLDER, and never asks it to replace what's there.
 
 ## What's only tested
 
-- Finding and decoding the message's parts and their Content-ID fields.
-- Finding the references in HTML and CSS, and writing the new names into them.
-- That the report lists every placeholder and attachment.
-- That names differ by more than case, and are short enough for a disk.
+- Finding and decoding the message's parts and their Content-ID fields, however they're nested,
+  and that the message's own parts are found before those of attached messages.
+- Finding the references in HTML and CSS, and writing the new addresses into them. HTML is read
+  without building a browser's tree, so markup that's crafted to be read differently can hide a
+  reference. The content policy is what keeps that one from being fetched from the web.
+- That the content policy comes before anything of the sender's that could load or run, allows
+  local pictures, and allows no scripts or forms. The tests read it by the standard's rules.
+- That the note links to each attachment.
+- That names differ by more than case, have no marks that reverse text, and are short enough for
+  a disk.
+- That the folder holds exactly the note's files, and that only their owner can read them.
 - That the folder appears whole or not at all, and replaces nothing, through a kill, a power loss,
   a failing disk or two exports at once.
 - `--open`, with a stand-in for the desktop. No test displays a note in a real browser.
