@@ -51,17 +51,18 @@ These hold for each part and each reference that's found. Finding them is only t
 - No name has a slash or a control character, or starts with a dot. No two are equal, and none is
   `note.html` or `report.txt`.
 - Each part has one file of its own, with its contents, whatever refers to it.
-- Unless the command says that reading or writing failed, the page, the report and each of those
-  files were handed to `add_to_tree`, with their contents, and nothing else was. That function
-  always asks Stet's library to write a file of that name. That the bytes reach the disk is only
+- Unless an export fails to read or write, the page, the report and each of those files are handed
+  to `add_to_tree`, with their contents, and nothing else is. That function always asks Stet's
+  library to write a file of that name. The exit codes, and that the bytes reach the disk, are only
   tested.
 - Apart from starting the browser, the command changes the disk only by having that library save
   FOLDER, and never asks it to replace what's there.
 
 ## What's only tested
 
-- Finding and decoding the message's parts and their Content-ID fields, however they're nested,
-  and that the message's own parts are found before those of attached messages.
+- Finding and decoding the message's parts and their Content-ID fields, however they're nested.
+  That includes which are images, which multipart/related each is in, and that the message's own
+  are found before those of attached messages.
 - Finding the references in HTML and CSS, and writing the new addresses into them. HTML is read
   without building a browser's tree, so markup that's crafted to be read differently can hide a
   reference. The content policy is what keeps that one from being fetched from the web.

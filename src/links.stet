@@ -69,7 +69,9 @@ spec fn absence_of(address: Str) -> Absence {
 // Whether the folder begins with these parts, and references are matched against their labels.
 pub spec fn Links.holds(self, parts: [Part]) -> Bool {
   @parts.size == parts.size and every at, part in parts {
-    @folder.files[at].contents == part.contents and @index.labels[at] == part.label
+    @folder.files[at].contents == part.contents
+      and @index.labels[at] == part.label
+      and @parts[at].is_image == part.is_image
   }
 }
 
@@ -93,6 +95,7 @@ spec fn Links.stands_in(self, target: Target, found: Reference) -> Bool {
 
 pub fn Links.new(parts: [Part]) -> Links {
   claim result.holds(parts)
+  claim every part in result.parts { part.usage == :unreferenced }
 
   var files = Folder.new(), saved = List<SavedPart>()
   for at, part in parts {
