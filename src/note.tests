@@ -253,6 +253,11 @@ test "matches a model of the spec" (pictures: List<Picture>, references: List<(I
   }
 }
 
+test "a <plaintext> doesn't swallow the attachments" {
+  exported = export([html("<plaintext>Soup"), png("a", "a.png", "A")])
+  expect tokenizer.tokens(exported.page).any(token => token is :start(tag) and tag.name == "a")
+}
+
 table Scrap   | text: Str {
   image       | "<img src="
   cid         | "cid:a"
