@@ -274,6 +274,13 @@ table Scrap   | text: Str {
   cdata       | "<![CDATA["
   meta        | "<meta charset=a>"
   script      | "<script>"
+  title       | "<title>"
+  textarea    | "<textarea>"
+  iframe      | "<iframe>"
+  noembed     | "<noembed>"
+  noframes    | "<noframes>"
+  xmp         | "<xmp>"
+  plaintext   | "<plaintext>"
   url         | "url("
 }
 
