@@ -24,7 +24,7 @@ pub fn assemble(title: Str?, sections: [Text]) -> Text {
 }
 
 // Ends a comment or an element of raw text that's still open, as in a message that was cut short.
-// It would swallow the sections that follow. Nothing can end a <plaintext>.
+// It would swallow the sections that follow.
 fn closed(section: Str) -> Text {
   if is_closed(section) { return section }
 
@@ -60,6 +60,9 @@ pub fn rewrite(source: Str, relink: fn(Reference) -> Target?) -> Text {
     }
 
     match span.token {
+      // Nothing can end this element, so it would swallow the sections that follow.
+      :start(tag) if tag.name == "plaintext" and not tag.foreign =>
+        return page + preformatted(source[span.hi..])
       :start(tag) => {
         changed = rewrite_tag(tag, relink)
         if changed == tag { page.add(written) } else { page.add(editing.written(changed)) }
@@ -73,6 +76,14 @@ pub fn rewrite(source: Str, relink: fn(Reference) -> Target?) -> Text {
 
   if style is some(tag) { page.add(rewrite_sheet(sheet, tag.foreign, relink)) }
   page
+}
+
+fn preformatted(text: Str) -> Text { "<pre>{escaped(scan.normalize_text(text))}</pre>" }
+
+fn escaped(text: Str) -> Text {
+  var written = ""
+  written.add_html_escaped(text)
+  written
 }
 
 fn rewrite_tag(take tag: html.Tag, relink: fn(Reference) -> Target?) -> html.Tag {
@@ -105,13 +116,12 @@ fn rewrite_sheet(written: Str, is_in_svg: Bool, relink: fn(Reference) -> Target?
   if not is_in_svg { return css.rewrite(scan.normalize_text(written), relink) }
 
   // In SVG, a style sheet is ordinary text, with character references and CDATA sections.
-  var sheet = "", escaped = ""
+  var sheet = ""
   for token in html.tokenizer("<svg>{written}") {
     if token is :text(text) { sheet.add(text) }
   }
 
-  escaped.add_html_escaped(css.rewrite(sheet, relink))
-  escaped
+  escaped(css.rewrite(sheet, relink))
 }
 
 // The attributes that would keep a note from displaying as it was saved.

@@ -99,6 +99,10 @@ test "attributes that would break the note are removed" {
   expect marked("<<base href=a>img src=cid:a>") == "<<base>img src=cid:a>"
 }
 
+test "a <plaintext> keeps its text, in an element that can end" {
+  expect marked("<plaintext>a &amp;\r\n<b>") == "<pre>a &amp;amp;\n&lt;b&gt;</pre>"
+}
+
 test "the charset, the policy and the title come first in the head" {
   expect assemble("Fish & chips", ["<!doctype html><html><head><script></script>"])
     == "<!doctype html><html><head>{head.text()}\n<title>Fish &amp; chips</title>\n<script></script>"
