@@ -255,7 +255,22 @@ test "matches a model of the spec" (pictures: List<Picture>, references: List<(I
 
 test "a <plaintext> doesn't swallow the attachments" {
   exported = export([html("<plaintext>Soup"), png("a", "a.png", "A")])
-  expect tokenizer.tokens(exported.page).any(token => token is :start(tag) and tag.name == "a")
+  expect start_tags(exported.page).has("a")
+}
+
+fn start_tags(page: Str) -> List<Text> {
+  tokenizer.tokens(page).filter_map(token => if token is :start(tag) { tag.name } else { none })
+}
+
+test "SVG that one body leaves open doesn't change how the next is read" {
+  (first, second) = each(
+    ("<svg><title>", "<![CDATA["),
+    ("<svg><foreignObject>", "</foreignObject><style><img src=//example.com/a></style>"),
+  )
+
+  source = multipart("mixed", [html(first), html(second), png("a", "a.png", "A")])
+  tags = start_tags(from_message(message.parse(source)).page)
+  expect tags.has("a") and not tags.has("img")
 }
 
 table Scrap   | text: Str {
