@@ -297,12 +297,22 @@ table Scrap   | text: Str {
   xmp         | "<xmp>"
   plaintext   | "<plaintext>"
   url         | "url("
+  svg_end     | "</svg>"
+  svg_html    | "<foreignObject>"
+  html_end    | "</foreignObject>"
+  math        | "<math>"
+  math_html   | "<mtext>"
+  math_end    | "</math>"
+}
+
+fn export_scraps(bodies: [List<Scrap>]) -> Note {
+  sections = bodies.map(scraps => html(scraps.map(scrap => scrap.text).join("")))
+  pictures = [png("a", "a.png", "A"), png("b", "b.png", "B")]
+  from_message(message.parse(multipart("mixed", sections + pictures)))
 }
 
 test "however broken the HTML, each img names a saved file" (bodies: List<List<Scrap>>) {
-  sections = bodies.map(scraps => html(scraps.map(scrap => scrap.text).join("")))
-  pictures = [png("a", "a.png", "A"), png("b", "b.png", "B")]
-  exported = from_message(message.parse(multipart("mixed", sections + pictures)))
+  exported = export_scraps(bodies)
   var is_attachment_linked = false
   for token in tokenizer.tokenizer(exported.page) {
     :start(tag) = token else continue
@@ -313,6 +323,13 @@ test "however broken the HTML, each img names a saved file" (bodies: List<List<S
   }
 
   expect is_attachment_linked
+}
+
+test "whatever a body leaves open, what follows is read as HTML" (body: List<Scrap>) {
+  // Only HTML takes the first of these for a comment, and the second for text.
+  probe = "<![CDATA[><u>]]></title></foreignObject></mtext><xmp><s></xmp>"
+  tags = start_tags(export_scraps([body]).page + probe)
+  expect tags.last_items(2) == ["u", "xmp"]
 }
 
 test "no damage to a message makes the export panic" (position: u16, new_byte: u8?) {
