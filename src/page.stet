@@ -17,7 +17,7 @@ const head: Html = """
 
 // Makes one page of `sections`, which came from `rewrite` or are our own.
 pub fn assemble(title: Str?, sections: [Text]) -> Text {
-  var page = sections.map(section => closed(section)).join(separator)
+  var page = sections.map(section => with_drawings_closed(closed(section))).join(separator)
   title_element: Html = if title is some(words) { "<title>{words}</title>\n" } else { "" }
   page.insert(editing.place_in_head(page), "{head.text()}\n{title_element.text()}")
   page
@@ -42,6 +42,21 @@ fn is_closed(section: Str) -> Bool {
   var ends_in_tag = false
   for token in html.tokenizer(probe) { ends_in_tag = token is :start(_) }
   ends_in_tag
+}
+
+// Ends any SVG or MathML that's still open. Each section was rewritten as if it began in HTML.
+fn with_drawings_closed(take section: Text) -> Text {
+  var open = List<Text>()
+  for token in html.tokenizer(section) {
+    match token {
+      :start(tag) if tag.name is "svg" | "math" and not tag.is_self_closing => open.push(tag.name)
+      :end(name) if open.last() == name => _ = open.pop()
+      else => {}
+    }
+  }
+
+  for name in reverse open { section.add("</{name}>") }
+  section
 }
 
 // Asks `relink` about each reference, in order. If it returns a file, the reference is pointed at
