@@ -273,6 +273,16 @@ test "SVG that one body leaves open doesn't change how the next is read" {
   expect tags.has("a") and not tags.has("img")
 }
 
+test "a <noscript> can't hide a picture or a redirect" {
+  hidden =
+    each("<img src=//example.com/a>", "<meta http-equiv=refresh content=0;url=//example.com>")
+  page = export([html("<noscript><p title='</noscript>{hidden}'>")]).page
+
+  // A browser that has scripts turned on skips to this end tag, whatever the policy says.
+  (_, some(rest)) = page.cut_text("</noscript>") else panic("no end tag")
+  expect start_tags(rest) == []
+}
+
 table Scrap   | text: Str {
   image       | "<img src="
   cid         | "cid:a"
