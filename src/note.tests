@@ -313,6 +313,11 @@ table Scrap   | text: Str {
   math        | "<math>"
   math_html   | "<mtext>"
   math_end    | "</math>"
+  whole_image | "<img src=//example.com/a>"
+  redirect    | "<meta http-equiv=refresh>"
+  value       | "<p title='"
+  value_end   | "'>"
+  end_tag     | "</p "
 }
 
 fn export_scraps(bodies: [List<Scrap>]) -> Note {
@@ -340,6 +345,20 @@ test "whatever a body leaves open, what follows is read as HTML" (body: List<Scr
   probe = "<![CDATA[><u>]]></title></foreignObject></mtext><xmp><s></xmp>"
   tags = start_tags(export_scraps([body]).page + probe)
   expect tags.last_items(2) == ["u", "xmp"]
+}
+
+// This assumes nothing about what a browser takes for a comment, a value or raw text.
+test "wherever a browser finds a tag, it's one that was rewritten" (bodies: List<List<Scrap>>) {
+  exported = export_scraps(bodies)
+  for at, byte in exported.page.bytes {
+    if byte != '<' { continue }
+    some(:start(tag)) = tokenizer.tokenizer(exported.page[at..]).first() else continue
+    if tag.name == "img" and tag.get("src") is some(address) {
+      expect exported.links.folder.files.any(saved => saved.name == address)
+    }
+
+    if tag.name == "meta" { expect tag.get("http-equiv") != "refresh" }
+  }
 }
 
 test "no damage to a message makes the export panic" (position: u16, new_byte: u8?) {
