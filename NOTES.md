@@ -29,6 +29,8 @@
 - References are looked for in attributes that hold addresses, in `srcset` and in CSS. Text, `alt`
   and comments are left alone, including the comments that only Outlook shows. So are references
   to the page's own elements, such as `url(#fade)`.
+- A `<` before a letter is escaped unless it begins a tag, even in a comment or a value. Text that
+  has one is dropped if it's never shown, as in a script. A `<plaintext>` becomes a `<pre>`.
 - A style sheet in SVG ends at the first tag inside it, and may lose its `<!-- -->` comments.
 - A picture in a `data:` address is saved as a file too, named `embedded`.
 - Links to the web are kept. A link to a missing `cid:` part goes to a placeholder.

@@ -63,9 +63,10 @@ These hold for each part and each reference that's found. Finding them is only t
 - Finding and decoding the message's parts and their Content-ID fields, however they're nested.
   That includes which are images, which multipart/related each is in, and that the message's own
   are found before those of attached messages.
-- Finding the references in HTML and CSS, and writing the new addresses into them. HTML is read
-  without building a browser's tree, so markup that's crafted to be read differently can hide a
-  reference. The content policy is what keeps that one from being fetched from the web.
+- Finding the references in HTML and CSS, and writing the new addresses into them.
+- That every start tag that a browser could find in the note has been rewritten, however it reads
+  the markup around it. Crafted CSS or an SVG animation can still hide a reference, and only the
+  content policy keeps that one from being fetched from the web.
 - That the content policy comes before anything of the sender's that could load or run, allows
   local pictures, and allows no scripts or forms. The tests read it by the standard's rules.
 - That the note links to each attachment.

@@ -6,6 +6,7 @@ import html/scan
 import ./css
 import ./reference { Purpose, Reference, Target }
 import ./srcset
+import ./stray_tags
 
 const separator = "\n<hr>\n"
 
@@ -33,7 +34,7 @@ fn closed(section: Str) -> Text {
     if token is :start(tag) { last_tag = tag.name }
   }
 
-  endings: List<Text> = ["-->", "]]>", "</{last_tag}>", "--></script>"]
+  endings: List<Text> = ["-->", "]]>", "</{last_tag}>"]
   section + (endings.first_where(ending => is_closed(section + ending)) else "")
 }
 
@@ -60,10 +61,11 @@ fn with_drawings_closed(take section: Text) -> Text {
 }
 
 // Asks `relink` about each reference, in order. If it returns a file, the reference is pointed at
-// that. Tags that don't change stay exactly as they were written.
+// that. Tags that don't change stay as they were written, apart from any stray tags inside them.
 pub fn rewrite(source: Str, relink: fn(Reference) -> Target?) -> Text {
   var page = "", style: html.Tag? = none  // the start tag of the style element that's open
   var sheet = ""                          // what has been read of that element
+  var parent = ""                         // the HTML element that the span before this one started
   for span in editing.spans_of(source) {
     written = source[span.lo..span.hi]
     if style is some(tag) and span.token is :start(_) | :end(_) {
@@ -80,17 +82,33 @@ pub fn rewrite(source: Str, relink: fn(Reference) -> Target?) -> Text {
         return page + preformatted(source[span.hi..])
       :start(tag) => {
         changed = rewrite_tag(tag, relink)
-        if changed == tag { page.add(written) } else { page.add(editing.written(changed)) }
+        rewritten = if changed == tag { written } else { editing.written(changed) }
+        page.add(stray_tags.escape_in_tag(rewritten))
         if tag.name == "style" and not (tag.foreign and tag.is_self_closing) { style = tag }
       }
       :text(_) if style is not none => sheet.add(written)
       :comment(_) if not sheet.is_empty() => sheet.add(written)  // In SVG, it can split an address.
-      :end(_) | :text(_) | :comment(_) => page.add(written)
+      :text(_) => page.add(rewrite_text(written, parent))
+      :end(_) | :comment(_) => page.add(stray_tags.escape_in_html(written))
     }
+
+    parent = if span.token is :start(tag) and not tag.foreign { tag.name } else { "" }
   }
 
   if style is some(tag) { page.add(rewrite_sheet(sheet, tag.foreign, relink)) }
   page
+}
+
+// Returns text that shows as `written` does, and has no stray tags.
+fn rewrite_text(written: Str, parent: Str) -> Text {
+  if not stray_tags.has_any(written) { return written }
+
+  match parent {
+    "title" | "textarea" => stray_tags.escape_in_html(written)
+    "script" | "iframe" | "noembed" | "noframes" => ""  // These are never shown.
+    "xmp" => "</xmp>{preformatted(written)}<xmp>"  // Nothing can be escaped inside this.
+    else => escaped(read_svg_text(written))  // Elsewhere, only a CDATA section can have one.
+  }
 }
 
 fn preformatted(text: Str) -> Text { "<pre>{escaped(scan.normalize_text(text))}</pre>" }
@@ -128,15 +146,18 @@ fn rewrite_tag(take tag: html.Tag, relink: fn(Reference) -> Target?) -> html.Tag
 }
 
 fn rewrite_sheet(written: Str, is_in_svg: Bool, relink: fn(Reference) -> Target?) -> Text {
-  if not is_in_svg { return css.rewrite(scan.normalize_text(written), relink) }
+  if is_in_svg { return escaped(css.rewrite(read_svg_text(written), relink)) }
+  stray_tags.escape_in_css(css.rewrite(scan.normalize_text(written), relink))
+}
 
-  // In SVG, a style sheet is ordinary text, with character references and CDATA sections.
-  var sheet = ""
+// In SVG, even a style sheet is ordinary text, with character references and CDATA sections.
+fn read_svg_text(written: Str) -> Text {
+  var text = ""
   for token in html.tokenizer("<svg>{written}") {
-    if token is :text(text) { sheet.add(text) }
+    if token is :text(piece) { text.add(piece) }
   }
 
-  escaped(css.rewrite(sheet, relink))
+  text
 }
 
 // The attributes that would keep a note from displaying as it was saved.

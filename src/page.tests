@@ -55,12 +55,32 @@ test "every attribute that shows a picture is taken for one" {
 test "what only looks like a reference is left as it was written" {
   source = each(
     "<P  class=x>[cid:a] &lt;img src=cid:a&gt;\r\n</P >",
-    `<img alt="cid:a" title='<img src=cid:a>'>`,
-    "<!--[if mso]><img src=cid:a><![endif]-->",
-    "<textarea><img src=cid:a></textarea>",
+    `<img alt="cid:a" title='url(cid:a)'>`,
+    "<svg><![CDATA[cid:a & 1<2]]>",
+    "<script>'cid:a' < 1</script>",
   )
 
   expect marked(source) == source
+}
+
+test "what only looks like a tag is escaped, and its reference is left alone" {
+  source = each(
+    `<img alt="cid:a" title='TAG'>`,
+    "<!--[if mso]>TAG<![endif]-->",
+    "<textarea>TAG</textarea>",
+    "<title>TAG</title>",
+    "</p title='TAG'>",
+  )
+
+  expect marked(source.replace("TAG", "<img src=cid:a>"))
+    == source.replace("TAG", "&lt;img src=cid:a>")
+}
+
+test "where HTML's escapes don't work, text that looks like a tag still shows as it did" {
+  expect marked("<xmp><b>&lt;</xmp>") == "<xmp></xmp><pre>&lt;b&gt;&amp;lt;</pre><xmp></xmp>"
+  expect marked("<svg><title>&amp;<![CDATA[<b>&]]>") == "<svg><title>&amp;&lt;b&gt;&amp;"
+  expect marked("<style>content:'<b>'</style>") == `<style>content:'<\62 >'</style>`
+  expect marked("<script><!--<script></script>a--></script>b") == "<script></script>b"
 }
 
 test "a changed tag keeps its other attributes" {
