@@ -9,6 +9,10 @@ test "brackets are removed and escapes are decoded" {
   expect matches("cid:a%2540b", "<a%40b>")
 }
 
+test "a comment around the ID isn't part of it" {
+  expect matches("cid:a@b", each("(the logo) <a@b>", "<a@b> (was <c@d>)"))
+}
+
 test "what isn't an escape stands for itself" {
   expect matches("cid:100%%40b%4", "<100%@b%4>")
   expect matches("cid:a+b#c?d", "<a+b#c?d>")
