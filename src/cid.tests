@@ -43,3 +43,29 @@ test "a reference made from an ID finds that ID and no other" (id: List<u8>, oth
   expect Index.new(labels).find("cid:{id.percent_encode()}", none)
     == if id == other { 0 } else { 1 }
 }
+
+// What RFC 5322 allows on either side of an ID.
+type Aside = space | comment(List<Remark>)
+type Remark = word | other_id | escaped_opening | escaped_closing | escaped_backslash | inner(Aside)
+
+fn Aside.text(self) -> Text {
+  :comment(remarks) = self else return " "
+  pieces: List<Text> = remarks.map(remark => match remark {
+    :word => "logo"
+    :other_id => "<c@d>"
+    :escaped_opening => `\(`
+    :escaped_closing => `\)`
+    :escaped_backslash => `\\`
+    :inner(aside) => aside.text()
+  })
+
+  "({pieces.join("")})"
+}
+
+test "whatever comments it has, a field names its own ID" (
+  before: List<Aside>,
+  after: List<Aside>,
+) {
+  pieces = before.map(aside => aside.text()) + ["<a@b>"] + after.map(aside => aside.text())
+  expect of_field(pieces.join("").trim()) == "a@b".bytes
+}
