@@ -33,14 +33,36 @@ pub spec fn is_meant(labels: [Label], at: Int, address: [u8], group: Int?) -> Bo
 
 spec fn is_related(label: Label, group: Int?) -> Bool { group is not none and label.group == group }
 
-// Returns the ID in a Content-ID field, without its angle brackets or a comment after them.
+// Returns the ID in a Content-ID field, without its angle brackets or any comments around them.
 pub fn of_field(value: [u8]) -> [u8] {
   claim if value.starts_with("<") and value.ends_with(">") { value == ['<'] + result + ['>'] }
-  claim result == value or value.starts_with(['<'] + result + ['>'])
+  claim result == value or after_comments(value).starts_with(['<'] + result + ['>'])
 
-  inner = value.strip_prefix("<") else return value
-  (id, some(after)) = inner.cut_last('>') else return value
-  if after.is_empty() or after.trim_start().starts_with("(") { id } else { value }
+  inner = after_comments(value).strip_prefix("<") else return value
+  if inner.strip_suffix(">") is some(id) { return id }
+  for at, byte in inner {
+    if byte == '>' and inner[at + 1..].trim_start().starts_with("(") { return inner[..at] }
+  }
+
+  value
+}
+
+// Skips the space and the comments that a field begins with. Comments nest, and have escapes.
+fn after_comments(value: [u8]) -> [u8] {
+  claim value.ends_with(result)
+  claim if value.starts_with("<") { result == value }
+
+  var depth = 0, is_escaped = false
+  for at, byte in value {
+    invariant if value.starts_with("<") { at == 0 and depth == 0 }
+
+    if depth == 0 and byte is not '(' | ' ' | '\t' { return value[at..] }
+    if not is_escaped and byte == '(' { depth += 1 }
+    if not is_escaped and byte == ')' { depth -= 1 }
+    is_escaped = not is_escaped and byte == '\\'
+  }
+
+  value[value.size..]
 }
 
 // Returns the ID that an address names, or none if it isn't a cid: reference.
