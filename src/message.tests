@@ -99,6 +99,11 @@ test "an attached message's picture is found by its name, if its type says nothi
   expect part_names(attached(inner)) == ["message.eml", "photo.png"]
 }
 
+test "an attached message's picture is found by its contents, if it has no name either" {
+  inner = multipart("related", [html(""), "Content-Type: application/octet-stream\n\nGIF89a"])
+  expect part_names(attached(inner)) == ["message.eml", "image.gif"]
+}
+
 test "an attached message's picture isn't related to the note's HTML" {
   mail = parse(multipart("related", [html(""), attached(png("a", "a.png", "A"))]))
   expect mail.parts[1].label == cid.Label { id: copy "a".bytes, group: none }

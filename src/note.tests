@@ -136,6 +136,13 @@ test "however an image is asked for, it names its file or a placeholder that's l
   expect exported.report.contains("missing-1.svg stands for \"{address}\"") == (name != "a.png")
 }
 
+test "a drawing that's sent with no type or name is saved so that a browser shows it" {
+  drawing = "Content-ID: <a>\nContent-Type: application/octet-stream\n\n<svg/>"
+  exported = export([html("<img src=cid:a>"), drawing])
+  expect exported.body() == `<img src="image.svg">`
+  expect exported.report == "Saved note.html with 1 inline image.\n"
+}
+
 test "a missing backdrop draws nothing behind the text" {
   files = export([html("<td background=cid:a><img src=cid:a>")]).links.folder.files
   expect files.map(saved => saved.contents.contains("Missing image")) == [false, true]
