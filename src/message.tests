@@ -200,3 +200,44 @@ test "however parts are nested, each image is found once, with its own ID" (step
   expect found.sorted() == built.images.map(at => "{at}: part {at}").sorted()
   expect mail.damage == []
 }
+
+// The first bytes of real files.
+fn picture_starts() -> List<List<u8>> {
+  [
+    concat([[0x89], "PNG\r\n\u{1a}\n"]),
+    concat([[0xff, 0xd8, 0xff, 0xe0], "\u{0}\u{10}JFIF"]),
+    concat(["GIF87a"]),
+    concat(["GIF89a"]),
+    concat(["RIFF\u{1a}\u{0}\u{0}\u{0}WEBPVP8L"]),
+    concat([`<svg xmlns="http://www.w3.org/2000/svg"/>`]),
+    concat(["\u{feff}<?xml version='1.0'?>\n<!-- a -->\n<!DOCTYPE svg [<!ENTITY a 'b'>]>\n<svg/>"]),
+  ]
+}
+
+test "however a picture is labeled, it's found, and named so that a browser shows it" {
+  contents = each(picture_starts())
+  media_type = each("application/octet-stream", "image/png", "image/svg+xml", "image/*")
+  picture = file(media_type, each("", "ATT00001", "a.exe", "a.png", "a.svg"), contents)
+  found = parse(each(picture, attached(picture))).parts.filter(part => part.is_image)
+  expect found.map(part => part.contents) == [contents]
+
+  // A browser knows an SVG file only by its extension, and the others by their contents.
+  extension = found[0].wanted_name.cut_last('.').1 else ""
+  if contents.contains("<svg") {
+    expect extension == "svg"
+  } else {
+    expect extension is "png" | "jpg" | "gif" | "webp"
+  }
+}
+
+test "a file that isn't a picture keeps its name" {
+  (media_type, contents) = each(
+    ("text/plain", "GIF89a is a format"),
+    ("application/octet-stream", "<html><svg/>"),
+    ("application/octet-stream", "Use <svg/>"),
+    ("application/octet-stream", "RIFF\u{1a}\u{0}\u{0}\u{0}WAVEfmt "),
+  )
+
+  [part] = parse(file(media_type, "a.txt", contents)).parts else panic("no part")
+  expect part.wanted_name == "a.txt" and not part.is_image
+}
