@@ -37,6 +37,8 @@
 - Links to the web are kept. A link to a missing `cid:` part goes to a placeholder.
 - A missing background's placeholder is transparent. In a `srcset`, a placeholder is left out if the
   picture has another address, but the report still lists it.
+- A part is an image if its type or its name says so. PNG, JPEG, GIF, WebP and SVG are also known by
+  their contents, unless the file has a name and a specific type that isn't an image's.
 - Files that aren't images, such as a PDF receipt, are kept as attachments too. So is an image that
   the HTML only links to, or puts in a frame or an object.
 - An attached message is kept whole as an attachment, and its images are also saved as files.
@@ -46,8 +48,8 @@
   forms and load nothing but local pictures, so linked style sheets and fonts aren't used.
 - `<base href>`, `<meta charset>`, `<meta http-equiv>` and `<iframe srcdoc>` lose those attributes.
 - A file keeps the sender's name where it can. Leading dots are dropped, unsafe characters become
-  `_`, a stem is cut at 120 bytes, a picture gets a picture's extension, and names that differ only
-  in case are numbered, as in `logo-2.png`.
+  `_`, a stem is cut at 120 bytes, a picture in a known format gets a picture's extension, and names
+  that differ only in case are numbered, as in `logo-2.png`.
 - A note's files can be read only by their owner, and so can a new folder. An empty folder that was
   already there keeps its permissions. FOLDER can't be written as `.`.
 - Broken MIME structure or encoding, an empty image, and parts nested over 100 deep count as damage.

@@ -1,4 +1,5 @@
 // The picture formats that mail carries, and their file extensions.
+import html
 
 table Format | media_types: Str                        | extensions: Str {
   png        | "image/png image/x-png image/apng"      | "png apng"
@@ -20,6 +21,39 @@ fn format_of_type(media_type: Str) -> Format? {
 fn format_of_name(name: Str) -> Format? {
   extension = (try name.cut_last('.').1).lower_ascii()
   Format.all.first_where(format => format.extensions.words().has(extension))
+}
+
+// Knows only the formats that mail commonly shows.
+fn format_of_contents(contents: [u8]) -> Format? {
+  if contents is [0x89, 'P', 'N', 'G', ..] { return :png }
+  if contents is [0xff, 0xd8, 0xff, ..] { return :jpeg }
+  if contents.starts_with("GIF87a") or contents.starts_with("GIF89a") { return :gif }
+  if contents.starts_with("RIFF") and contents.slice(8, 12) == "WEBP".bytes { return :webp }
+  if is_svg(contents) { :svg } else { none }
+}
+
+fn is_svg(contents: [u8]) -> Bool {
+  markup = (contents.strip_prefix("\u{feff}") else contents).trim_start()
+  if not markup.starts_with("<") { return false }
+
+  text = markup.utf8_lossy()
+  for token in html.tokenizer(text) {
+    if token is :start(tag) { return tag.name == "svg" }
+  }
+
+  false
+}
+
+// Returns a file's media type. Senders often mislabel a picture, so its contents decide, unless
+// it's plainly sent as something else.
+pub fn actual_type(labeled: Str, name: Str?, contents: [u8]) -> Text {
+  may_be_picture = labeled.starts_with("image/")
+    or labeled == "application/octet-stream"
+    or (name is none and not is_message(labeled))
+  if not may_be_picture { return labeled }
+
+  format = format_of_contents(contents) else return labeled
+  format.media_types.cut(' ').0
 }
 
 // Some mail programs send every file as application/octet-stream, so the name counts too.

@@ -69,7 +69,8 @@ fn Message.add_images_within(edit self, part: mime.Part, depth: Int) {
 
 fn Message.add_images_of(edit self, attached: mime.Part, depth: Int) {
   for part in attached.attachments() {
-    if is_image(part) { @parts.push(as_file(part, none)) }
+    file = as_file(part, none)
+    if file.is_image { @parts.push(file) }
     @add_images_within(part, depth + 1)
   }
 }
@@ -101,7 +102,6 @@ fn plain_as_html(text: Str) -> Text {
 
 fn as_file(part: mime.Part, group: Int?) -> Part {
   id = part.headers.get("content-id").map(field => copy cid.of_field(field))
-  wanted_name = formats.file_name(part.headers.content_type(), part.headers.file_name())
 
   var damage: Text? = none
   contents = part.decoded_body_strict() catch e {
@@ -109,10 +109,10 @@ fn as_file(part: mime.Part, group: Int?) -> Part {
     part.decoded_body_lossy()
   }
 
-  if is_image(part) and contents.is_empty() { damage = damage else "the image is empty" }
-  Part { label: cid.Label { id, group }, wanted_name, is_image: is_image(part), contents, damage }
-}
-
-fn is_image(part: mime.Part) -> Bool {
-  formats.is_image(part.headers.content_type(), part.headers.file_name() else "")
+  name = part.headers.file_name()
+  media_type = formats.actual_type(part.headers.content_type(), name, contents)
+  wanted_name = formats.file_name(media_type, name)
+  is_image = formats.is_image(media_type, name else "")
+  if is_image and contents.is_empty() { damage = damage else "the image is empty" }
+  Part { label: cid.Label { id, group }, wanted_name, is_image, contents, damage }
 }

@@ -177,6 +177,10 @@ test "a picture in a data: address is saved as a file, once" {
   expect exported.report == "Saved note.html with 1 inline image.\n"
 }
 
+test "a picture in a data: address is named by its contents" {
+  expect export([html("<img src=data:image/svg+xml,GIF89a>")]).listing() == ["embedded.gif=GIF89a"]
+}
+
 test "the subject is the note's title" {
   mail = message.parse("Subject: =?utf-8?Q?Cr=C3=A8me?=\n" + html("<p>"))
   expect from_message(mail).body() == "<title>Crème</title>\n<p>"
