@@ -58,6 +58,11 @@ test "text counts as damaged only if some of it is lost" {
     == ["the text: a part's Content-Transfer-Encoding isn't known"]
 }
 
+test "Japanese HTML is read by the charset that it names itself" {
+  source = "Content-Type: text/html\n\n<meta charset=iso-2022-jp>\u{1b}$BF|\u{1b}(B"
+  expect bodies(source) == ["<meta charset=iso-2022-jp>日"]
+}
+
 test "an empty image counts as damaged" {
   expect parse(png("a", "a.png", "")).parts[0].damage == "the image is empty"
 }
