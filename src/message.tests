@@ -63,6 +63,20 @@ test "Japanese HTML is read by the charset that it names itself" {
   expect bodies(source) == ["<meta charset=iso-2022-jp>日"]
 }
 
+test "HTML's own charset decides, whenever the header names none that could be right" {
+  label =
+    each("", "; charset=us-ascii", "; charset=US-ASCII", "; charset=unknown-8bit", "; charset=x")
+  (charset, bytes, text) = each(
+    ("koi8-r", concat([[0xd0, 0xd2]]), "пр"),
+    ("shift_jis", concat([[0x93, 0xfa]]), "日"),
+    ("utf-8", concat(["é"]), "é"),
+    ("iso-2022-jp", concat(["\u{1b}$BF|\u{1b}(B"]), "日"),
+  )
+
+  mail = parse(concat(["Content-Type: text/html{label}\n\n<meta charset={charset}>", bytes]))
+  expect mail.bodies[0].html == "<meta charset={charset}>{text}" and mail.damage == []
+}
+
 test "an empty image counts as damaged" {
   expect parse(png("a", "a.png", "")).parts[0].damage == "the image is empty"
 }
