@@ -84,14 +84,24 @@ fn find_groups(part: mime.Part, group: Int?, edit groups: Map<Int, Int>) {
 
 fn Message.add_body(edit self, part: mime.Part, group: Int?) {
   // Text that names no charset is read by a guess, which only counts as damage if it shows.
-  text = part.text_strict() catch e {
-    guessed = part.text_lossy()
+  var text = part.text_strict() catch e {
+    guessed = guess_text(part)
     if e is mime.DecodeError(_) or guessed.contains("\u{fffd}") { @damage.push("the text: {e}") }
     guessed
   }
 
+  // ISO-2022-JP passes for UTF-8, but shows itself by its escapes.
+  if text.has(0x1b) { text = guess_text(part) }
+
   html = if part.headers.content_type() == "text/html" { text } else { plain_as_html(text) }
   @bodies.push(Body { html, group })
+}
+
+// Some mail programs label all text as US-ASCII. That mustn't overrule the HTML's own charset.
+fn guess_text(part: mime.Part) -> Text {
+  label = part.headers.param_lossy("content-type", "charset") else ""
+  if not label.equals_no_case_ascii("us-ascii") { return part.text_lossy() }
+  mime.decode_web_page_lossy(part.decoded_body_lossy(), part.headers.content_type())
 }
 
 fn plain_as_html(text: Str) -> Text {
