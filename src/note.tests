@@ -1,5 +1,5 @@
 import html as tokenizer
-import ./samples { after_policy, file, html, multipart, png }
+import ./samples { after_policy, file, html, multipart, plain, png }
 
 fn export(parts: [Text]) -> Note { from_message(message.parse(multipart("related", parts))) }
 
@@ -66,6 +66,12 @@ test "bodies that use the same ID each show their own picture" {
 
   expect from_message(message.parse(source)).body()
     == "<img src=\"a.png\">\n<hr>\n<img src=\"b.png\">"
+}
+
+test "HTML that follows its plain version in a multipart/related is the note" {
+  exported = export([plain("Soup"), html("<img src=cid:a>"), png("a", "a.png", "A")])
+  expect exported.body().ends_with(`<img src="a.png">`)
+  expect exported.listing() == ["a.png=A"]
 }
 
 test "an attached message's picture doesn't displace the message's own" {
