@@ -260,3 +260,34 @@ test "a file that isn't a picture keeps its name" {
   [part] = parse(file(media_type, "a.txt", contents)).parts else panic("no part")
   expect part.wanted_name == "a.txt" and not part.is_image
 }
+
+table Neighbor | source: Str {
+  text         | "Content-Type: text/plain\n\nSoup"
+  image        | "Content-Type: image/gif\n\nA"
+}
+
+// Each puts what's been built so far in a multipart, before (true) or after another part.
+type Layers = List<(Multipart, Neighbor, Bool)> where it.size <= 4
+
+test "wherever a message's only HTML is, it's the note's text" (layers: Layers, is_detached: Bool) {
+  var built = Built {
+    source: (if is_detached { "Content-Disposition: attachment\n" } else { "" }) + html("<b>Soup"),
+  }
+
+  for at, (kind, neighbor, is_first) in layers {
+    other = Built { source: neighbor.source }
+    built = joined(kind.subtype, "b{at}x", if is_first { [built, other] } else { [other, built] })
+  }
+
+  mail = parse(built.source)
+  expect mail.bodies.count(body => body.html == "<b>Soup") == 1
+  expect not mail.parts.any(part => part.contents == "<b>Soup".bytes)
+}
+
+test "HTML stays an attachment if it has a file name, or if the message has its own" {
+  named = multipart("mixed", [plain("Soup"), file("text/html", "cake.html", "Cake")])
+  expect bodies(named).size == 1 and part_names(named) == ["cake.html"]
+
+  framed = multipart("related", [html("Soup"), html("Cake")])
+  expect bodies(framed) == ["Soup"] and part_names(framed) == ["attachment"]
+}
