@@ -43,7 +43,8 @@
   the HTML only links to, or puts in a frame or an object.
 - An attached message is kept whole as an attachment, and its images are also saved as files.
   Attachments are saved as they came: the references in them aren't rewritten.
-- A message with no HTML is exported from its plain text. Several bodies are joined in order.
+- A message with no HTML is exported from its plain text. Several bodies are joined in order. If
+  none is HTML, an HTML attachment that has no file name is added to them.
 - The note is UTF-8, and its title is the subject. It tells the browser to run no scripts, send no
   forms and load nothing but local pictures, so linked style sheets and fonts aren't used.
 - `<base href>`, `<meta charset>`, `<meta http-equiv>` and `<iframe srcdoc>` lose those attributes.

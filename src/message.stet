@@ -41,11 +41,21 @@ pub fn parse(source: [u8]) -> Message {
 
   var mail = Message { subject: root.headers.get_text("subject") }
   for problem in problems { mail.damage.push("{problem}") }
-  for part in root.body_parts("text/html") { mail.add_body(part, groups.get(part.start)) }
+  texts = root.body_parts("text/html")
+  for part in texts { mail.add_body(part, groups.get(part.start)) }
 
   // The message's own parts come first, so that they win if an attached message repeats an ID.
   attachments = root.attachments()
-  for part in attachments { mail.parts.push(as_file(part, groups.get(part.start))) }
+  lacks_html = not texts.any(part => is_html(part))
+  for part in attachments {
+    // Some senders put their HTML where the standard doesn't count it as the message's text.
+    if lacks_html and is_html(part) and part.headers.file_name() is none {
+      mail.add_body(part, groups.get(part.start))
+    } else {
+      mail.parts.push(as_file(part, groups.get(part.start)))
+    }
+  }
+
   for part in attachments { mail.add_images_within(part, 1) }
   mail
 }
@@ -93,7 +103,7 @@ fn Message.add_body(edit self, part: mime.Part, group: Int?) {
   // ISO-2022-JP passes for UTF-8, but shows itself by its escapes.
   if text.has(0x1b) { text = guess_text(part) }
 
-  html = if part.headers.content_type() == "text/html" { text } else { plain_as_html(text) }
+  html = if is_html(part) { text } else { plain_as_html(text) }
   @bodies.push(Body { html, group })
 }
 
@@ -103,6 +113,8 @@ fn guess_text(part: mime.Part) -> Text {
   if not label.equals_no_case_ascii("us-ascii") { return part.text_lossy() }
   mime.decode_web_page_lossy(part.decoded_body_lossy(), part.headers.content_type())
 }
+
+fn is_html(part: mime.Part) -> Bool { part.headers.content_type() == "text/html" }
 
 fn plain_as_html(text: Str) -> Text {
   var html = `<div style="white-space: pre-wrap">`
