@@ -291,3 +291,13 @@ test "HTML stays an attachment if it has a file name, or if the message has its 
   framed = multipart("related", [html("Soup"), html("Cake")])
   expect bodies(framed) == ["Soup"] and part_names(framed) == ["attachment"]
 }
+
+// Returns plain text with `files` uuencoded pictures in it, each of about `lines` lines.
+fn uuencoded(header_size: Int, files: Int, lines: Int) -> Text {
+  picture = "begin 644 a.png\n{"M{"04)#".repeat(15)}\n".repeat(lines)}#04)#\n`\nend\n"
+  "Received: {"a".repeat(header_size)}\n\n{"Soup\n{picture}".repeat(files)}"
+}
+
+test "a message that would take far more memory than its size is refused" {
+  expect parse(uuencoded(20_000, 500, 0)) fails _
+}
