@@ -301,3 +301,26 @@ fn uuencoded(header_size: Int, files: Int, lines: Int) -> Text {
 test "a message that would take far more memory than its size is refused" {
   expect parse(uuencoded(20_000, 500, 0)) fails _
 }
+
+test "wherever uuencoded files are, they're found, unless their cost is out of all proportion" {
+  (header_size, files, lines, is_refused) = each(
+    (50_000, 100, 0, false),
+    (20_000, 500, 4, false),
+    (100, 1000, 0, false),
+    (20_000, 500, 0, true),
+  )
+
+  text = uuencoded(header_size, files, lines).replace("\n", each("\n", "\r\n"))
+  source = each(
+    text,
+    multipart("alternative", [text, html("")]),
+    attached(text),
+    file("message/rfc822", "message.eml", multipart("mixed", [text])),
+  )
+
+  if is_refused {
+    expect parse(source) fails _
+  } else {
+    expect parse(source).parts.count(part => part.is_image) == files
+  }
+}
