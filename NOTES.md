@@ -54,3 +54,5 @@
 - A note's files can be read only by their owner, and so can a new folder. An empty folder that was
   already there keeps its permissions. FOLDER can't be written as `.`.
 - Broken MIME structure or encoding, an empty image, and parts nested over 100 deep count as damage.
+- A message is refused if a plain text's header, counted once for each file that's uuencoded in it,
+  is over 100 times that text's size with its header. It would take too much memory.

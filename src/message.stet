@@ -30,11 +30,19 @@ NotMail is Shown {
   fn text(self) -> LogLine { "it isn't a mail message, since it has no header" }
 }
 
+pub type TooCostly {}
+
+TooCostly is Shown {
+  fn text(self) -> LogLine { "it has a long header before too many tiny uuencoded files" }
+}
+
+const max_growth = 100
 const limits = mime.Limits { max_header_bytes: system.no_limit, max_parts: system.no_limit }
 
 pub fn parse(source: [u8]) -> Message {
   (root, problems) = mime.parse(source, limits)
   if root.headers.fields().is_empty() { fail NotMail {} }
+  check_cost(root)
 
   var groups = Map<Int, Int>()
   find_groups(root, none, edit groups)
@@ -60,6 +68,23 @@ pub fn parse(source: [u8]) -> Message {
   mail
 }
 
+// The library copies a text's header for each file that's uuencoded in it. This fails if the copies
+// would be many times the size of the text itself.
+fn check_cost(part: mime.Part) {
+  for inner in part.parts { check_cost(inner) }
+  if part.headers.content_type() != "text/plain" { return }
+
+  var files = 0
+  for line in part.body.split('\n') {
+    if line.strip_prefix("begin ") is some(['0'..='9', ..]) { files += 1 }
+  }
+
+  header_size = part.headers.raw.size
+  if i128(files) * header_size > i128(header_size + part.body.size) * max_growth {
+    fail TooCostly {}
+  }
+}
+
 // If `part` is an attached message, adds its images, and those of the messages attached to it.
 fn Message.add_images_within(edit self, part: mime.Part, depth: Int) {
   if not formats.is_message(part.headers.content_type()) { return }
@@ -73,6 +98,7 @@ fn Message.add_images_within(edit self, part: mime.Part, depth: Int) {
   // One that has a transfer encoding hasn't been parsed yet.
   decoded = part.decoded_body_lossy()
   (attached, problems) = mime.parse(decoded, limits)
+  check_cost(attached)
   for problem in problems { @damage.push_unique("in an attached message: {problem}") }
   @add_images_of(attached, depth)
 }

@@ -299,7 +299,7 @@ fn uuencoded(header_size: Int, files: Int, lines: Int) -> Text {
 }
 
 test "a message that would take far more memory than its size is refused" {
-  expect parse(uuencoded(20_000, 500, 0)) fails _
+  expect parse(uuencoded(20_000, 500, 0)) fails TooCostly {}
 }
 
 test "wherever uuencoded files are, they're found, unless their cost is out of all proportion" {
@@ -319,7 +319,7 @@ test "wherever uuencoded files are, they're found, unless their cost is out of a
   )
 
   if is_refused {
-    expect parse(source) fails _
+    expect parse(source) fails TooCostly {}
   } else {
     expect parse(source).parts.count(part => part.is_image) == files
   }
