@@ -7,6 +7,23 @@
 - **Which side loses its brackets, and which has its escapes decoded?** This follows RFC 2392: the
   Content-ID loses its brackets, and the reference is decoded, once. So `cid:a%40b` matches `<a@b>`
   but not `<a%40b>`, and `cid:<a@b>` doesn't match `<a@b>`.
+- **Does a reference in a comment that only Outlook shows count?** It's taken not to, since no
+  browser shows it. It keeps its `cid:`, and a picture that only it uses is kept as an attachment.
+- **Should a picture that a browser may not display be linked as an attachment too?** It isn't, once
+  an image refers to it. That affects one in a `<noscript>` or a hidden element, and one that's only
+  a `2x` version of a missing picture. A hidden element that's left open hides the list of
+  attachments too, though the report still has it.
+- **Can a reference match the Content-ID of a whole multipart,** as Apple's appledouble may have? It
+  can't, since that has no file. It gets a placeholder, and the pictures inside are attachments. So
+  is a picture that the HTML names by its Content-Location.
+- **Which part wins if IDs repeat, and the HTML's own multipart/related has none of them?** The
+  first in the message does, which may be another body's. RFC 2557 would prefer an enclosing one's.
+- **Is text that's read by a guess damage?** Only if some bytes can't be read. Text in no known
+  charset is taken for UTF-8 or Windows-1252, so it may be garbled with no warning. And a picture
+  with no type or name, outside a multipart/related, is read as text, as the standard says.
+- **Should the note keep a browser from contacting the sender?** It fetches nothing, but a
+  `<link rel=preconnect>` or `dns-prefetch` is kept, and a browser may follow those in spite of the
+  policy. They could be removed.
 
 ## Rules that must always hold
 1. My note has no broken pictures. Every image reference in it names a file saved beside it, or a
@@ -21,15 +38,15 @@
 
 ## Other rules
 - IDs are case-sensitive, though `cid:` itself isn't. A `#` or a `?` is part of the ID, and so is a
-  `%` that doesn't begin an escape. Space around an address and line breaks in it are ignored, and so
-  are comments around a Content-ID's brackets.
+  `%` that doesn't begin an escape. Space around an address and line breaks in it are ignored, and
+  so are comments around a Content-ID's brackets.
 - If several parts have one ID, the first in the same multipart/related as the HTML wins. Otherwise
   the first of the message's own parts does, and then the first in an attached message.
 - The note's own text isn't a part that a reference can match, unless the sender gave it a file
   name. Then it's saved as an attachment too.
-- References are looked for in attributes that hold addresses, in `srcset` and in CSS. Text, `alt`
-  and comments are left alone, including the comments that only Outlook shows. So are references
-  to the page's own elements, such as `url(#fade)`.
+- References are looked for in attributes that hold addresses, in `srcset` and in CSS. Those in
+  text, `alt` and comments are left alone, and so are references to the page's own elements, such as
+  `url(#fade)`.
 - A `<` before a letter is escaped unless it begins a tag, even in a comment or a value. Text that
   has one is dropped if it's never shown, as in a script. A `<plaintext>` becomes a `<pre>`.
 - A style sheet in SVG ends at the first tag inside it, and may lose its `<!-- -->` comments.
@@ -54,5 +71,6 @@
 - A note's files can be read only by their owner, and so can a new folder. An empty folder that was
   already there keeps its permissions. FOLDER can't be written as `.`.
 - Broken MIME structure or encoding, an empty image, and parts nested over 100 deep count as damage.
+  An attached message's own structure may be broken with no warning, as a bounce's often is.
 - A message is refused if a plain text's header, counted once for each file that's uuencoded in it,
   is over 100 times that text's size with its header. It would take too much memory.

@@ -60,9 +60,9 @@ These hold for each part and each reference that's found. Finding them is only t
 
 ## What's only tested
 
-- Finding and decoding the message's parts and their Content-ID fields, however they're nested.
-  That includes which are images, which multipart/related each is in, and that the message's own
-  are found before those of attached messages.
+- Finding and decoding the message's text, its parts and their Content-ID fields, however they're
+  nested. That includes which are images, which multipart/related each is in, that the message's own
+  are found before those of attached messages, and skipping the comments around an ID.
 - Finding the references in HTML and CSS, and writing the new addresses into them.
 - That every start tag that a browser could find in the note has been rewritten, however it reads
   the markup around it. Crafted CSS or an SVG animation can still hide a reference, and only the
