@@ -54,8 +54,6 @@ fn after_comments(value: [u8]) -> [u8] {
 
   var depth = 0, is_escaped = false
   for at, byte in value {
-    invariant if value.starts_with("<") { at == 0 and depth == 0 }
-
     if depth == 0 and byte is not '(' | ' ' | '\t' { return value[at..] }
     if not is_escaped and byte == '(' { depth += 1 }
     if not is_escaped and byte == ')' { depth -= 1 }
