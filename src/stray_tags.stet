@@ -9,6 +9,8 @@ pub fn escape_in_html(written: Str) -> Text { escape(written, letter => "&lt;{le
 
 // Leaves the tag's own < as it is.
 pub fn escape_in_tag(tag: Str) -> Text {
+  require has_any(tag)
+
   at = find_first(tag) else panic("a start tag has a < before a letter")
   "{tag[..at + 1]}{escape_in_html(tag[at + 1..])}"
 }
