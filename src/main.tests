@@ -170,3 +170,91 @@ test "--open says so if there's no browser, and keeps the note" with scenarios {
     expect body_of("soup") == "<p>Soup</p>"
   })
 }
+
+// Exports a receipt, given the rest of its header and its body.
+fn export_receipt(rest: Str) -> CommandResult {
+  header = "From: Shop <shop@e.example>\nSubject: Your receipt\nMIME-Version: 1.0\n"
+  write_file("mail.eml", header + rest)
+  run_command("mail.eml note")
+}
+
+// This ends a header, and has a whole PNG for its body.
+const pixel = """
+  Content-Transfer-Encoding: base64
+
+  iVBORw0KGgoAAAANSUhEUgAAAAEAAAABCAYAAAAfFcSJAAAADUlEQVR42mNk+M9QDwADhgGAWjR9
+  awAAAABJRU5ErkJggg==
+  """
+
+test "a picture with no type is shown, and isn't printed as text" with scenarios {
+  source = multipart("mixed", [html(`<img src="cid:a">`), "Content-ID: <a>\n{pixel}"])
+  with_tool(() => {
+    expect export_receipt(source)
+      == CommandResult { stdout: "Saved note.html with 1 inline image.\n" }
+    expect body_of("note") == "<title>Your receipt</title>\n<img src=\"image.png\">"
+    expect files_on_disk().get("note/image.png")
+      == codec.from_base64_wrapped(pixel.cut_text("\n\n").1 else "")
+  })
+}
+
+test "a picture with no type wins over a later one with its ID, and words stay text"
+    with scenarios {
+  source = multipart("mixed", [
+    html(`<img src="cid:a">`),
+    "Content-ID: <a>\nContent-Transfer-Encoding: base64\n\n/9j/4AAQSkZJRgABAQAAAQABAAD/2Q==",
+    "Content-Type: image/png; name=\"later.png\"\nContent-ID: <a>\n{pixel}",
+    "\nGIF89a is the format that I used.",
+  ])
+
+  with_tool(() => {
+    expect export_receipt(source) == CommandResult {
+      stdout: """
+        Saved note.html with 1 inline image.
+
+        Images that nothing refers to, kept as attachments:
+          later.png
+
+        """,
+    }
+
+    expect body_of("note") is some(body)
+      and body.contains(`<img src="image.jpg">`)
+      and body.contains("GIF89a is the format that I used.")
+  })
+}
+
+test "a picture that an attached message calls plain text is saved" with scenarios {
+  gif = "R0lGODlhAQABAIAAAAAAAP///yH5BAEAAAAALAAAAAABAAEAAAIBRAA7"
+  picture = "Content-Type: text/plain\nContent-Transfer-Encoding: base64\n\n{gif}"
+  source = """
+    Content-Type: multipart/mixed; boundary=b
+
+    --b
+    {html("<p>See below.")}
+    --b
+    Content-Type: message/rfc822
+
+    Subject: Logo
+    MIME-Version: 1.0
+    {multipart("mixed", [html("<p>Our logo"), picture])}
+    --b--
+
+    """
+
+  with_tool(() => {
+    expect export_receipt(source) == CommandResult {
+      stdout: """
+        Saved note.html with 0 inline images.
+
+        Images that nothing refers to, kept as attachments:
+          image.gif
+
+        Other attachments:
+          message.eml
+
+        """,
+    }
+
+    expect files_on_disk().get("note/image.gif") == codec.from_base64(gif)
+  })
+}
