@@ -1,3 +1,4 @@
+import codec
 import ./samples { file, html, multipart, plain, png }
 
 fn bodies(source: [u8]) -> List<Text> { parse(source).bodies.map(body => body.html) }
@@ -168,6 +169,14 @@ table Multipart | subtype: Str {
 
 type Wrapping = plain | global | encoded
 
+fn Wrapping.around(self, source: Str) -> Text {
+  match self {
+    :plain => attached(source)
+    :global => "Content-Type: message/global\n\n{source}"
+    :encoded => file("message/rfc822", "photo.png", source)
+  }
+}
+
 // These build a message from the inside out. `join` and `attach` take the last few parts so far.
 type Step = add(Leaf) | add_text | join(Multipart, Few) | attach(Wrapping, Few)
 type Few = Int where 1 <= it <= 3
@@ -195,13 +204,7 @@ fn build(steps: [Step]) -> Built {
         joined(kind.subtype, "b{at}x", parts.split_off(max(parts.size - count, 0)))
       :attach(wrapping, count) => {
         inner = joined("mixed", "b{at}x", parts.split_off(max(parts.size - count, 0)))
-        source = match wrapping {
-          :plain => attached(inner.source)
-          :global => "Content-Type: message/global\n\n{inner.source}"
-          :encoded => file("message/rfc822", "photo.png", inner.source)
-        }
-
-        Built { source, images: inner.images }
+        Built { source: wrapping.around(inner.source), images: inner.images }
       }
     })
   }
@@ -259,6 +262,60 @@ test "a file that isn't a picture keeps its name" {
 
   [part] = parse(file(media_type, "a.txt", contents)).parts else panic("no part")
   expect part.wanted_name == "a.txt" and not part.is_image
+}
+
+// Each puts what's been built so far before (true) or after another part, or attaches it.
+type Surrounding = beside(Multipart, Sibling, Bool) | inside(Wrapping)
+type Surroundings = List<Surrounding> where it.size <= 4
+
+table Sibling | source: Str {
+  text        | "Content-Type: text/plain\n\nSoup"
+  html        | "Content-Type: text/html\n\n<img src=cid:a>"
+  namesake    | "Content-Type: image/gif\nContent-ID: <a>\n\nA"
+}
+
+fn surrounded(part: Str, surroundings: [Surrounding]) -> Text {
+  var built = Built { source: part }
+  for at, surrounding in surroundings {
+    built = match surrounding {
+      :beside(kind, sibling, is_first) => {
+        other = Built { source: sibling.source }
+        joined(kind.subtype, "b{at}x", if is_first { [built, other] } else { [other, built] })
+      }
+      :inside(wrapping) => Built { source: wrapping.around(built.source) }
+    }
+  }
+
+  built.source
+}
+
+test "wherever a picture with no type stands, it's read as if it had one" (
+  surroundings: Surroundings,
+  choice: u8,
+  is_plain: Bool,
+) {
+  starts = picture_starts().filter(start => not start.contains("<svg"))
+  contents = starts[Int(choice) % starts.size] + [0, 255]
+  rest =
+    "Subject: Soup\nContent-ID: <a>\nContent-Transfer-Encoding: base64\n\n" + codec.base64(contents)
+
+  // These fields are equally long, since a group is known by its offset.
+  field = if is_plain { "Content-Type: text/plain" } else { "Comments: it has no type" }
+  mail = parse(surrounded("{field}\n{rest}", surroundings))
+  typed = parse(surrounded("Content-Type:  image/png\n{rest}", surroundings))
+
+  expect mail.parts.count(part => part.is_image and part.contents == contents) == 1
+  expect mail.parts.filter(part => part.is_image) == typed.parts.filter(part => part.is_image)
+  expect mail.parts.size == typed.parts.size
+  expect mail.bodies == typed.bodies and mail.subject == typed.subject and mail.damage == []
+}
+
+test "wherever words stand, they aren't a picture" (surroundings: Surroundings, choice: u8) {
+  texts: List<Text> = ["GIF89a is a format", "GIF87a", "RIFF andWEBP", "A zero: \u{0}"]
+  words = texts[Int(choice) % texts.size]
+  mail = parse(surrounded(plain(words), surroundings))
+  expect not mail.parts.any(part => part.is_image and part.contents == words.bytes)
+  if surroundings.is_empty() { expect mail.bodies[0].html.contains(words) }
 }
 
 table Neighbor | source: Str {
