@@ -19,8 +19,7 @@
 - **Which part wins if IDs repeat, and the HTML's own multipart/related has none of them?** The
   first in the message does, which may be another body's. RFC 2557 would prefer an enclosing one's.
 - **Is text that's read by a guess damage?** Only if some bytes can't be read. Text in no known
-  charset is taken for UTF-8 or Windows-1252, so it may be garbled with no warning. And a picture
-  with no type or name, outside a multipart/related, is read as text, as the standard says.
+  charset is taken for UTF-8 or Windows-1252, so it may be garbled with no warning.
 - **Should the note keep a browser from contacting the sender?** It fetches nothing, but a
   `<link rel=preconnect>` or `dns-prefetch` is kept, and a browser may follow those in spite of the
   policy. They could be removed.
@@ -33,7 +32,7 @@
 3. A sender can't hide a file or put one outside the note's folder. Saved names never contain a
    slash or a control character, never start with a dot, and are distinct within a note.
 4. No picture is lost or doubled. Every image part is saved exactly once, whether or not anything
-   refers to it.
+   refers to it, and even if the sender gave it no type.
 5. An export never overwrites my files, and never leaves half a note.
 
 ## Other rules
@@ -56,6 +55,9 @@
   picture has another address, but the report still lists it.
 - A part is an image if its type or its name says so. PNG, JPEG, GIF, WebP and SVG are also known by
   their contents, unless the file has a name and a specific type that isn't an image's.
+- A part with no name, whose type is missing or text/plain, is an image if it begins as a PNG, JPEG,
+  GIF or WebP does and holds a zero byte. Wherever it stands, it's then like any other image, and
+  adds nothing to the note's text. Words that only begin with "GIF89a" aren't an image.
 - Files that aren't images, such as a PDF receipt, are kept as attachments too. So is an image that
   the HTML only links to, or puts in a frame or an object.
 - An attached message is kept whole as an attachment, and its images are also saved as files.

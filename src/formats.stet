@@ -14,6 +14,8 @@ table Format | media_types: Str                        | extensions: Str {
   svg        | "image/svg+xml"                         | "svg"
 }
 
+fn Format.media_type(self) -> Text { @media_types.cut(' ').0 }
+
 fn format_of_type(media_type: Str) -> Format? {
   Format.all.first_where(format => format.media_types.words().has(media_type))
 }
@@ -53,7 +55,19 @@ pub fn actual_type(labeled: Str, name: Str?, contents: [u8]) -> Text {
   if not may_be_picture { return labeled }
 
   format = format_of_contents(contents) else return labeled
-  format.media_types.cut(' ').0
+  format.media_type()
+}
+
+// Works as `actual_type` does, but leaves plain text alone that only begins like a picture.
+pub fn type_of_part(labeled: Str, name: Str?, contents: [u8]) -> Text {
+  is_words = labeled == "text/plain" and not contents.has(0) and not is_svg(contents)
+  if is_words { labeled } else { actual_type(labeled, name, contents) }
+}
+
+// Returns the type of a PNG, JPEG, GIF or WebP. Words can begin as one does, but have no zero byte.
+pub fn binary_picture_type(contents: [u8]) -> Text? {
+  format = try format_of_contents(contents)
+  if format != :svg and contents.has(0) { format.media_type() } else { none }
 }
 
 // Some mail programs send every file as application/octet-stream, so the name counts too.

@@ -40,14 +40,16 @@ const max_growth = 100
 const limits = mime.Limits { max_header_bytes: system.no_limit, max_parts: system.no_limit }
 
 pub fn parse(source: [u8]) -> Message {
-  (root, problems) = mime.parse(source, limits)
+  var (root, problems) = mime.parse(source, limits)
   if root.headers.fields().is_empty() { fail NotMail {} }
+
+  var mail = Message { subject: root.headers.get_text("subject") }
+  label_pictures(edit root)
   check_cost(root)
 
   var groups = Map<Int, Int>()
   find_groups(root, none, edit groups)
 
-  var mail = Message { subject: root.headers.get_text("subject") }
   for problem in problems { mail.damage.push("{problem}") }
   texts = root.body_parts("text/html")
   for part in texts { mail.add_body(part, groups.get(part.start)) }
@@ -66,6 +68,24 @@ pub fn parse(source: [u8]) -> Message {
 
   for part in attachments { mail.add_images_within(part, 1) }
   mail
+}
+
+// Gives an image's header to each picture that was sent with no name, and with no type or as plain
+// text. The library goes by headers alone, so it would show that as text, or leave it out.
+fn label_pictures(edit part: mime.Part) {
+  is_unlabeled = part.headers.file_name() is none
+    and (part.headers.content_type() == "text/plain" or part.headers.get("content-type") is none)
+  if is_unlabeled and formats.binary_picture_type(part.decoded_body_lossy()) is some(media_type) {
+    var header = concat(["Content-Type: {media_type}\n"])
+    for name in ["Content-ID", "Content-Transfer-Encoding"] {
+      if part.headers.get(name) is some(value) { header += concat(["{name}: ", value, "\n"]) }
+    }
+
+    part.headers = mime.Headers.parse(header)
+    part.parts.clear()  // In a digest, a part with no type was read as a message.
+  }
+
+  for edit inner in part.parts { label_pictures(edit inner) }
 }
 
 // The library copies a text's header for each file that's uuencoded in it. This fails if the copies
@@ -97,7 +117,8 @@ fn Message.add_images_within(edit self, part: mime.Part, depth: Int) {
 
   // One that has a transfer encoding hasn't been parsed yet.
   decoded = part.decoded_body_lossy()
-  (attached, problems) = mime.parse(decoded, limits)
+  var (attached, problems) = mime.parse(decoded, limits)
+  label_pictures(edit attached)
   check_cost(attached)
   for problem in problems { @damage.push_unique("in an attached message: {problem}") }
   @add_images_of(attached, depth)
@@ -158,7 +179,7 @@ fn as_file(part: mime.Part, group: Int?) -> Part {
   }
 
   name = part.headers.file_name()
-  media_type = formats.actual_type(part.headers.content_type(), name, contents)
+  media_type = formats.type_of_part(part.headers.content_type(), name, contents)
   wanted_name = formats.file_name(media_type, name)
   is_image = formats.is_image(media_type, name else "")
   if is_image and contents.is_empty() { damage = damage else "the image is empty" }

@@ -310,6 +310,35 @@ test "wherever a picture with no type stands, it's read as if it had one" (
   expect mail.bodies == typed.bodies and mail.subject == typed.subject and mail.damage == []
 }
 
+test "a picture with no type keeps its damage, and an ID in the message's charset" {
+  mail = parse(concat([
+    "Content-Type: multipart/mixed; boundary=b\n\n--b\nContent-Type: text/html; charset=koi8-r\n\n",
+    "\n--b\nContent-ID: <",
+    [0xd0],
+    ">\nContent-Transfer-Encoding: base64\n\nR0lGODlhAAAAA\n--b--\n",
+  ]))
+
+  expect mail.parts[0].label.id == "п".bytes
+  expect mail.parts[0].damage == "{mime.DecodeError.damaged}"
+}
+
+test "a picture with no type needs no encoding, and isn't searched for uuencoded files" {
+  picture = "GIF89a\u{0}\n" + uuencoded(0, 1, 0)
+  kind = each("mixed", "digest")
+  mail = parse(multipart(kind, [html("Soup"), "\n{picture}"]))
+  expect mail.parts.map(part => part.contents) == [copy picture.bytes]
+  expect mail.parts[0].wanted_name == "image.gif" and mail.bodies.size == 1
+
+  // A digest says that such a part is a message, so its structure is still reported as broken.
+  broken: List<Text> = ["{mime.RecoverableError.stray_line}"]
+  expect mail.damage == if kind == "digest" { broken } else { [] }
+}
+
+test "plain text that's a drawing is a picture only where it isn't the message's text" {
+  expect part_names(multipart("related", [html(""), plain("<svg/>")])) == ["image.svg"]
+  expect part_names(multipart("mixed", [html(""), plain("<svg/>\u{0}")])) == []
+}
+
 test "wherever words stand, they aren't a picture" (surroundings: Surroundings, choice: u8) {
   texts: List<Text> = ["GIF89a is a format", "GIF87a", "RIFF andWEBP", "A zero: \u{0}"]
   words = texts[Int(choice) % texts.size]
