@@ -258,3 +258,47 @@ test "a picture that an attached message calls plain text is saved" with scenari
     expect files_on_disk().get("note/image.gif") == codec.from_base64(gif)
   })
 }
+
+// Returns the end of a header, and `encoded` as the body.
+fn quoted_text(content_type: Str, encoded: Str) -> Text {
+  "Content-Type: {content_type}\nContent-Transfer-Encoding: quoted-printable\n\n{encoded}\n"
+}
+
+test "text in a character set that isn't known is saved, and reported" with scenarios {
+  source = quoted_text("text/html; charset=x-cyr", "<p>=F0=D2=C9=D7=C5=D4")
+  with_tool(() => {
+    expect export_receipt(source) == CommandResult {
+      exit_code: 1,
+      stdout: """
+        Saved note.html with 0 inline images.
+
+        The message is damaged, so the note may be incomplete:
+          the text: its character set, "x-cyr", isn't known
+
+        """,
+      stderr: "mailnote: the note is saved, but the message is damaged\n",
+    }
+
+    expect body_of("note") == "<title>Your receipt</title>\n<p>ðÒÉ×ÅÔ\n"
+  })
+}
+
+test "a character set's name can't control the terminal" with scenarios {
+  source = quoted_text("text/plain; charset=\"X\u{1b}[2J\"", "=F0")
+  with_tool(() => {
+    expect export_receipt(source).stdout.ends_with(", \"X\u{fffd}[2J\", isn't known\n")
+  })
+}
+
+test "an unknown character set does no harm to UTF-8, or if the HTML names its own" with scenarios {
+  (content_type, encoded, text) = each(
+    ("text/html; charset=x-cyr", `<meta charset=3D"koi8-r"><p>=F0=D2=C9=D7=C5=D4`, "Привет"),
+    ("text/plain; charset=unknown-8bit", "caf=C3=A9", "café"),
+  )
+
+  with_tool(() => {
+    expect export_receipt(quoted_text(content_type, encoded))
+      == CommandResult { stdout: "Saved note.html with 0 inline images.\n" }
+    expect body_of("note") is some(body) and body.contains(text)
+  })
+}
