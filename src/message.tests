@@ -78,6 +78,67 @@ test "HTML's own charset decides, whenever the header names none that could be r
   expect mail.bodies[0].html == "<meta charset={charset}>{text}" and mail.damage == []
 }
 
+// What a header may say of a text's character set. Only a name that isn't known has `unknown`.
+table Charset | parameter: Str           | unknown: Str? {
+  missing     | ""                       | none
+  empty       | `; charset=""`           | none
+  ascii       | "; charset=us-ascii"     | none
+  other_ascii | "; charset=ASCII"        | none
+  russian     | "; charset=koi8-r"       | none
+  mail_only   | "; charset=utf-7"        | none
+  made_up     | "; charset=X-Cyr"        | "X-Cyr"
+  quoted      | `; CHARSET="my own"`     | "my own"
+  misquoted   | "; charset='koi8-r'"     | "'koi8-r'"
+  left_out    | "; charset=hz-gb-2312"   | "hz-gb-2312"
+  unsure      | "; charset=Unknown-8bit" | "Unknown-8bit"
+  also_unsure | "; charset=x-unknown"    | "x-unknown"
+}
+
+// How a text may begin, and whether that's a <meta> that tells a browser how to read HTML.
+table Prelude | text: Str                                 | is_known_meta: Bool {
+  nothing     | ""                                        | false
+  meta        | "<meta charset=koi8-r>"                   | true
+  old_meta    | `<meta http-equiv=content-type content="text/html; charset=cp1251">` | true
+  made_up     | "<meta charset=x-cyr>"                    | false
+  comment     | "<!-- <meta charset=koi8-r> -->"          | false
+  too_late    | "<body><p>Soup<meta charset=koi8-r>"      | false
+  declaration | `<?xml version="1.0" encoding="koi8-r"?>` | false
+  order_mark  | "\u{feff}"                                | false
+}
+
+test "an unknown character set is reported just when nothing else says how to read the text" {
+  (named, prelude, subtype) = (each(Charset.all), each(Prelude.all), each("html", "plain"))
+  is_utf8 = each(true, false)
+  text = concat([prelude.text, if is_utf8 { "пр".bytes } else { [0xd0, 0xd2] }])
+  header = "Content-Type: text/{subtype}{named.parameter}\nContent-Transfer-Encoding: base64"
+  damage = parse("{header}\n\n{codec.base64(text)}").damage
+
+  has_meta = subtype == "html" and prelude.is_known_meta
+  if named.unknown is some(name) and not has_meta and not is_utf8 {
+    expect damage == ["the text: its character set, \"{name}\", isn't known"]
+  } else if named.unknown is not none {
+    expect damage == []
+  } else {
+    expect not damage.any(problem => problem.contains("isn't known"))
+  }
+}
+
+test "an unknown character set is reported beside other damage, in any body" {
+  (encoding, body, problem) = each(
+    ("base64", concat(["8NLJ1"]), mime.DecodeError.damaged),
+    ("rot13", concat([[0xf0]]), mime.DecodeError.unknown_encoding),
+  )
+
+  mail = parse(concat([
+    "Content-Type: multipart/mixed; boundary=b\n\n--b\n{html("<meta charset=utf-8>")}\n--b\n",
+    "Content-Type: text/html; charset=x-cyr\nContent-Transfer-Encoding: {encoding}\n\n",
+    body,
+    "\n--b--\n",
+  ]))
+
+  expect mail.damage == ["the text: {problem}", `the text: its character set, "x-cyr", isn't known`]
+}
+
 test "an empty image counts as damaged" {
   expect parse(png("a", "a.png", "")).parts[0].damage == "the image is empty"
 }
