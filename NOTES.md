@@ -18,8 +18,11 @@
   is a picture that the HTML names by its Content-Location.
 - **Which part wins if IDs repeat, and the HTML's own multipart/related has none of them?** The
   first in the message does, which may be another body's. RFC 2557 would prefer an enclosing one's.
-- **Is text that's read by a guess damage?** Only if some bytes can't be read. Text in no known
-  charset is taken for UTF-8 or Windows-1252, so it may be garbled with no warning.
+- **Is `unknown-8bit` a character set that isn't known, or no character set?** It's taken for the
+  first, as are `unknown` and `x-unknown`, so text under it that isn't UTF-8 is reported.
+- **Does a `<meta>` in the body, too late to be used, make up for an unknown character set?** It
+  doesn't, since the text is still garbled. Nor does a byte order mark or an XML declaration,
+  though the text is read by those.
 - **Should the note keep a browser from contacting the sender?** It fetches nothing, but a
   `<link rel=preconnect>` or `dns-prefetch` is kept, and a browser may follow those in spite of the
   policy. They could be removed.
@@ -74,5 +77,8 @@
   already there keeps its permissions. FOLDER can't be written as `.`.
 - Broken MIME structure or encoding, an empty image, and parts nested over 100 deep count as damage.
   An attached message's own structure may be broken with no warning, as a bounce's often is.
+- It's damage if a text's header names a character set that isn't known, no `<meta>` in its HTML
+  names one that is, and the text isn't valid UTF-8. The text is still saved, as it was guessed,
+  and the report gives the name. Any other guess is damage only if some bytes can't be read.
 - A message is refused if a plain text's header, counted once for each file that's uuencoded in it,
   is over 100 times that text's size with its header. It would take too much memory.

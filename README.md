@@ -34,6 +34,10 @@ note in your browser, by `xdg-open`, or `open` on a Mac.
 | 3 | The note can't be saved, or its report can't be printed. |
 | 4 | The note is saved, but `--open` failed. |
 
+Text in a character set that isn't known is reported as damage, unless it's valid UTF-8 or its HTML
+names one that is. Text that names no character set, or only US-ASCII, is guessed to be UTF-8 or
+Windows-1252 with no warning, so it may be garbled even with exit code 0.
+
 ## What's proved
 
 These hold for each part and each reference that's found. Finding them is only tested.
