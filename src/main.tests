@@ -302,3 +302,16 @@ test "an unknown character set does no harm to UTF-8, or if the HTML names its o
     expect body_of("note") is some(body) and body.contains(text)
   })
 }
+
+test "a note can't tell the sender that it was opened, and its links still work" with scenarios {
+  hints = `<link rel="preconnect" href="https://u123.track.example">`
+    + `<LINK REL="stylesheet DNS-Prefetch" HREF="//u123.track.example/a.css">`
+  shop = `<a href="https://shop.example/">Shop</a>`
+  with_tool(() => {
+    expect export_receipt(html("<html><head>{hints}</head><body>{shop}</body></html>\n"))
+      == CommandResult { stdout: "Saved note.html with 0 inline images.\n" }
+    expect read_file("note/note.html") is some(page)
+      and not page.contains("track.example")
+      and page.contains(shop)
+  })
+}
