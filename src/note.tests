@@ -1,4 +1,5 @@
 import html as tokenizer
+import url
 import ./samples { after_policy, file, html, multipart, plain, png }
 
 fn export(parts: [Text]) -> Note { from_message(message.parse(multipart("related", parts))) }
@@ -335,6 +336,7 @@ table Scrap   | text: Str {
   value       | "<p title='"
   value_end   | "'>"
   end_tag     | "</p "
+  hint        | "<link rel=preconnect href=//example.com>"
 }
 
 fn export_scraps(bodies: [List<Scrap>]) -> Note {
@@ -375,7 +377,73 @@ test "wherever a browser finds a tag, it's one that was rewritten" (bodies: List
     }
 
     if tag.name == "meta" { expect tag.get("http-equiv") != "refresh" }
+    if tag.name == "link" and tag.get("href") is some(address) { expect leads_inside(address) }
   }
+}
+
+// Whether a browser that has a note open would look for `written` in the note's folder.
+fn leads_inside(written: Str) -> Bool {
+  address = written.trim().replace("\n", "").replace(`\`, "/")
+  if address.bytes is [drive, '|', ..] and drive.is_letter() { return false }
+  url.resolve("file:///notes/soup/note.html", address.replace(" ", "%20")) is some(whole)
+    and whole.starts_with("file:///notes/soup/")
+}
+
+table Stretch  | text: Str {
+  web          | "https://example.com"
+  scheme       | "HTTP:"
+  file         | "file:"
+  data         | "data:,"
+  cid          | "cid:a"
+  name         | "c"
+  slash        | "/"
+  backslash    | `\`
+  entity_slash | "&sol;"
+  dot          | "."
+  parent       | ".."
+  escaped_dot  | "%2E"
+  drive        | "|"
+  query        | "?"
+  space        | " "
+  line_break   | "\n"
+}
+
+type Stretches = List<Stretch> where it.size <= 5
+
+test "whatever its rel, no <link> names anything outside the folder" (stretches: Stretches) {
+  written = stretches.map(stretch => stretch.text).join("")
+  var source = ""
+  for rel in ["", "preconnect", "DNS-Prefetch", "stylesheet", "preload", "icon prefetch", "new"] {
+    for name in ["href", "HREF", "xlink:href", "src", "imagesrcset"] {
+      link = "<link rel='{rel}' {name}='{written}'>"
+      source.add("{link}<svg>{link}</svg>")
+    }
+  }
+
+  for token in tokenizer.tokens(export([html(source), png("a", "a.png", "A")]).page) {
+    :start(tag) = token else continue
+    if tag.name != "link" { continue }
+    for (name, value) in tag.attributes { expect name == "rel" or leads_inside(value) }
+  }
+}
+
+test "a <link> keeps an address in the folder, and is reported as any reference is" {
+  exported = export([
+    html(
+      "<link href=./css/a.css><link href=#top href=//example.com>"
+        + "<link href=cid:a><link href=cid:gone>"
+        + "<link rel='icon preconnect' href=//example.com/a>"
+        + "<link rel=preload imagesrcset='b.png 1x, //example.com/b 2x' href=//example.com/c>"
+    ),
+    png("a", "a..b c.png", "A"),
+  ])
+
+  expect exported.body().lines()[0]
+    == `<link href="./css/a.css"><link href="#top"><link href="a..b%20c.png">`
+      + `<link href="missing-1.svg"><link rel="icon preconnect" href="missing-2.svg">`
+      + `<link rel="preload">`
+  expect exported.links.placeholders.map(each_one => each_one.address)
+    == ["cid:gone", "//example.com/a"]
 }
 
 test "no damage to a message makes the export panic" (position: u16, new_byte: u8?) {
