@@ -23,9 +23,6 @@
 - **Does a `<meta>` in the body, too late to be used, make up for an unknown character set?** It
   doesn't, since the text is still garbled. Nor does a byte order mark or an XML declaration,
   though the text is read by those.
-- **Should the note keep a browser from contacting the sender?** It fetches nothing, but a
-  `<link rel=preconnect>` or `dns-prefetch` is kept, and a browser may follow those in spite of the
-  policy. They could be removed.
 
 ## Rules that must always hold
 1. My note has no broken pictures. Every image reference in it names a file saved beside it, or a
@@ -37,6 +34,7 @@
 4. No picture is lost or doubled. Every image part is saved exactly once, whether or not anything
    refers to it, and even if the sender gave it no type.
 5. An export never overwrites my files, and never leaves half a note.
+6. No `<link>` in my note names anything outside its folder, whatever its `rel`.
 
 ## Other rules
 - IDs are case-sensitive, though `cid:` itself isn't. A `#` or a `?` is part of the ID, and so is a
@@ -53,7 +51,9 @@
   has one is dropped if it's never shown, as in a script. A `<plaintext>` becomes a `<pre>`.
 - A style sheet in SVG ends at the first tag inside it, and may lose its `<!-- -->` comments.
 - A picture in a `data:` address is saved as a file too, named `embedded`.
-- Links to the web are kept. A link to a missing `cid:` part goes to a placeholder.
+- Links to the web that I click are kept. A link to a missing `cid:` part goes to a placeholder.
+- A `<link>` loses its `imagesrcset`, and any address that may lead out of the folder. The report
+  doesn't list those. An icon is a picture, so it gets a placeholder instead.
 - A missing background's placeholder is transparent. In a `srcset`, a placeholder is left out if the
   picture has another address, but the report still lists it.
 - A part is an image if its type or its name says so. PNG, JPEG, GIF, WebP and SVG are also known by

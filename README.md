@@ -73,6 +73,7 @@ These hold for each part and each reference that's found. Finding them is only t
   content policy keeps that one from being fetched from the web.
 - That the content policy comes before anything of the sender's that could load or run, allows
   local pictures, and allows no scripts or forms. The tests read it by the standard's rules.
+- That no `<link>` keeps an address outside the note's folder.
 - That the note links to each attachment.
 - That names differ by more than case, have no marks that reverse text, and are short enough for
   a disk.

@@ -350,6 +350,7 @@ test "however broken the HTML, each img names a saved file" (bodies: List<List<S
   var is_attachment_linked = false
   for token in tokenizer.tokenizer(exported.page) {
     :start(tag) = token else continue
+    if tag.name is not "img" | "a" | "link" { continue }
     address = tag.get(if tag.name == "img" { "src" } else { "href" }) else continue
     name = address.trim_prefix("./")
     expect exported.links.folder.files.any(saved => saved.name == name)
@@ -377,7 +378,7 @@ test "wherever a browser finds a tag, it's one that was rewritten" (bodies: List
     }
 
     if tag.name == "meta" { expect tag.get("http-equiv") != "refresh" }
-    if tag.name == "link" and tag.get("href") is some(address) { expect leads_inside(address) }
+    if tag.name == "link" { expect leads_inside(tag.get("href") else "") }
   }
 }
 

@@ -61,7 +61,7 @@ fn with_drawings_closed(take section: Text) -> Text {
 }
 
 // Asks `relink` about each reference, in order. If it returns a file, the reference is pointed at
-// that. Tags that don't change stay as they were written, apart from any stray tags inside them.
+// that. Most tags that don't change stay as they were written, apart from stray tags inside them.
 pub fn rewrite(source: Str, relink: fn(Reference) -> Target?) -> Text {
   var page = "", style: html.Tag? = none  // the start tag of the style element that's open
   var sheet = ""                          // what has been read of that element
@@ -82,7 +82,10 @@ pub fn rewrite(source: Str, relink: fn(Reference) -> Target?) -> Text {
         return page + preformatted(source[span.hi..])
       :start(tag) => {
         changed = rewrite_tag(tag, relink)
-        rewritten = if changed == tag { written } else { editing.written(changed) }
+
+        // As it was written, a <link> could keep a second address in a repeated attribute.
+        is_kept = changed == tag and tag.name != "link"
+        rewritten = if is_kept { written } else { editing.written(changed) }
         page.add(stray_tags.escape_in_tag(rewritten))
         if tag.name == "style" and not (tag.foreign and tag.is_self_closing) { style = tag }
       }
@@ -142,6 +145,13 @@ fn rewrite_tag(take tag: html.Tag, relink: fn(Reference) -> Target?) -> html.Tag
     }
   }
 
+  // A browser may contact a <link>'s server with no click, and in spite of the policy.
+  if name == "link" {
+    tag.attributes.retain(((attribute, value)) => {
+      purpose_of(name, attribute) is none or Reference.new(value, :link).stays_in_folder()
+    })
+  }
+
   tag
 }
 
@@ -160,11 +170,12 @@ fn read_svg_text(written: Str) -> Text {
   text
 }
 
-// The attributes that would keep a note from displaying as it was saved.
+// The attributes that would keep a note from displaying as it was saved, or reach outside it.
 table is_removed(tag: Str, attribute: Str) -> Bool {
   "base"   | "href"                    => true  // Files wouldn't be looked for beside the note.
   "meta"   | "charset" or "http-equiv" => true  // The note is UTF-8, and mustn't redirect.
   "iframe" | "srcdoc"                  => true  // This is a page of its own, with its own references.
+  "link"   | "imagesrcset"             => true  // These pictures would be fetched, but not shown.
   _        | _                         => false
 }
 

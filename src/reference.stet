@@ -16,6 +16,15 @@ pub fn Reference.new(written: Str, purpose: Purpose) -> Reference {
   Reference { address, purpose }
 }
 
+// Whether the address is sure to name something in the note's folder. To a browser, a backslash
+// is a slash, `C|` is a drive, and `%2e` is a dot.
+pub fn Reference.stays_in_folder(self) -> Bool {
+  path = @address.percent_decode_lenient()
+  not path.starts_with("/")
+    and not path.any(byte => byte is ':' | '|' | '\\')
+    and not path.split('/').any(step => step.starts_with(".."))
+}
+
 // The file beside the note that a reference has to name.
 pub data Target { name: Text, is_placeholder: Bool = false }
 
