@@ -69,3 +69,14 @@ test "whatever comments it has, a field names its own ID" (
   pieces = before.map(aside => aside.text()) + ["<a@b>"] + after.map(aside => aside.text())
   expect of_field(pieces.join("").trim()) == "a@b".bytes
 }
+
+test "whatever comments it has, a word before the brackets is part of the ID" (
+  before: List<Aside>,
+  after: List<Aside>,
+) {
+  for word in ["x", ")", `\`, `"`, "<c@d>"] {
+    expect not matches("cid:a@b", "{text_of(before)}{word}{text_of(after)}<a@b>")
+  }
+}
+
+fn text_of(asides: [Aside]) -> Text { asides.map(aside => aside.text()).join("") }

@@ -315,3 +315,22 @@ test "a note can't tell the sender that it was opened, and its links still work"
       and page.contains(shop)
   })
 }
+
+test "a reference doesn't match an ID that has a word before its brackets" with scenarios {
+  logo = "Content-Type: image/png; name=\"logo.png\"\nContent-ID: (logo) x<a@b>\n{pixel}"
+  with_tool(() => {
+    expect export_receipt(multipart("related", [html(`<img src="cid:a@b">`), logo]))
+      == CommandResult {
+        stdout: """
+          Saved note.html with 0 inline images.
+
+          References to parts that the message doesn't have:
+            missing-1.svg stands for "cid:a@b"
+
+          Images that nothing refers to, kept as attachments:
+            logo.png
+
+          """,
+      }
+  })
+}
