@@ -33,10 +33,29 @@ pub spec fn is_meant(labels: [Label], at: Int, address: [u8], group: Int?) -> Bo
 
 spec fn is_related(label: Label, group: Int?) -> Bool { group is not none and label.group == group }
 
+// Reads `text` by RFC 5322's grammar, from inside `open` comments, and returns how many are open at
+// its end. Returns none if it has anything but space outside them.
+spec fn comments_open_after(text: [u8], open: Int) -> Int? {
+  first = text.first() else return open
+  match first {
+    '(' => comments_open_after(text[1..], open + 1)
+    ' ' | '\t' => comments_open_after(text[1..], open)
+    _ if open == 0 => none
+    ')' => comments_open_after(text[1..], open - 1)
+    '\\' => comments_open_after(text[min(2, text.size)..], open)
+    else => comments_open_after(text[1..], open)
+  }
+}
+
 // Returns the ID in a Content-ID field, without its angle brackets or any comments around them.
 pub fn of_field(value: [u8]) -> [u8] {
   claim if value.starts_with("<") and value.ends_with(">") { value == ['<'] + result + ['>'] }
-  claim result == value or after_comments(value).starts_with(['<'] + result + ['>'])
+
+  // Nothing but space and whole comments is dropped before the brackets.
+  claim result == value or any start in 0..value.size {
+    comments_open_after(value[..start], 0) == 0
+      and value[start..].starts_with(['<'] + result + ['>'])
+  }
 
   inner = after_comments(value).strip_prefix("<") else return value
   if inner.strip_suffix(">") is some(id) { return id }
@@ -52,8 +71,18 @@ fn after_comments(value: [u8]) -> [u8] {
   claim value.ends_with(result)
   claim if value.starts_with("<") { result == value }
 
+  // It skips nothing else, and only a comment that runs to the field's end can be left open.
+  claim comments_open_after(value[..value.size - result.size], 0) is some(open)
+    and (open == 0 or result.is_empty())
+
   var depth = 0, is_escaped = false
   for at, byte in value {
+    invariant depth >= 0 and if is_escaped { depth > 0 }
+    invariant every end in at..=value.size {
+      comments_open_after(value[..end], 0)
+        == comments_open_after(value[if is_escaped { min(at + 1, end) } else { at }..end], depth)
+    }
+
     if depth == 0 and byte is not '(' | ' ' | '\t' { return value[at..] }
     if not is_escaped and byte == '(' { depth += 1 }
     if not is_escaped and byte == ')' { depth -= 1 }
