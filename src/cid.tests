@@ -13,6 +13,15 @@ test "a comment around the ID isn't part of it" {
   expect matches("cid:a@b", each("(the logo) <a@b>", "<a@b> (was <c@d>)"))
 }
 
+test "a word after the ID's comment is part of it" {
+  expect not matches(
+    "cid:a@b",
+    each("<a@b> (logo) x", "<a@b> (logo) <c@d> (icon)", "<a@b> (logo))"),
+  )
+}
+
+test "a comment that was cut short is still a comment" { expect matches("cid:a@b", "<a@b> (lo") }
+
 test "what isn't an escape stands for itself" {
   expect matches("cid:100%%40b%4", "<100%@b%4>")
   expect matches("cid:a+b#c?d", "<a+b#c?d>")
