@@ -51,10 +51,11 @@ spec fn comments_open_after(text: [u8], open: Int) -> Int? {
 pub fn of_field(value: [u8]) -> [u8] {
   claim if value.starts_with("<") and value.ends_with(">") { value == ['<'] + result + ['>'] }
 
-  // Nothing but space and whole comments is dropped before the brackets.
+  // Besides the brackets, nothing is dropped but space and comments. The last may be cut short.
   claim result == value or any start in 0..value.size {
     comments_open_after(value[..start], 0) == 0
       and value[start..].starts_with(['<'] + result + ['>'])
+      and comments_open_after(value[start + result.size + 2..], 0) is not none
   }
 
   inner = after_comments(value).strip_prefix("<") else return value
