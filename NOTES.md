@@ -39,7 +39,8 @@
 ## Other rules
 - IDs are case-sensitive, though `cid:` itself isn't. A `#` or a `?` is part of the ID, and so is a
   `%` that doesn't begin an escape. Space around an address and line breaks in it are ignored, and
-  so are comments around a Content-ID's brackets.
+  so are comments around a Content-ID's brackets. If anything else is outside them, the whole field
+  is the ID.
 - If several parts have one ID, the first in the same multipart/related as the HTML wins. Otherwise
   the first of the message's own parts does, and then the first in an attached message.
 - The note's own text isn't a part that a reference can match, unless the sender gave it a file

@@ -45,6 +45,8 @@ These hold for each part and each reference that's found. Finding them is only t
 - A `cid:` reference is given the file of a part whose Content-ID, without its angle brackets,
   equals the reference with its escapes decoded. Of several, it's the first in the HTML's own
   multipart/related, or else the first that was found. If there's none, it's given a placeholder.
+- Of a Content-ID field, nothing is dropped but one pair of angle brackets, and the space and
+  comments outside them. The last comment may be cut short.
 - Any other image is given the picture that's decoded from its `data:` address, or else a
   placeholder. It's never given a part's file. The exception is an empty background, which asks for
   no image. Which addresses are images, and how a `data:` address is decoded, are only tested.
@@ -66,7 +68,8 @@ These hold for each part and each reference that's found. Finding them is only t
 
 - Finding and decoding the message's text, its parts and their Content-ID fields, however they're
   nested. That includes which are images, which multipart/related each is in, that the message's own
-  are found before those of attached messages, and skipping the comments around an ID.
+  are found before those of attached messages, and that an ID with comments around it is still
+  matched.
 - Finding the references in HTML and CSS, and writing the new addresses into them.
 - That every start tag that a browser could find in the note has been rewritten, however it reads
   the markup around it. Crafted CSS or an SVG animation can still hide a reference, and only the

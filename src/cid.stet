@@ -61,7 +61,9 @@ pub fn of_field(value: [u8]) -> [u8] {
   inner = after_comments(value).strip_prefix("<") else return value
   if inner.strip_suffix(">") is some(id) { return id }
   for at, byte in inner {
-    if byte == '>' and inner[at + 1..].trim_start().starts_with("(") { return inner[..at] }
+    if byte == '>' and inner[at + 1..].trim_start().starts_with("(") {
+      return if after_comments(inner[at + 1..]).is_empty() { inner[..at] } else { value }
+    }
   }
 
   value
