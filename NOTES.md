@@ -1,23 +1,9 @@
 # Notes
 
 ## Open questions
-- **Does "every image reference" include pictures on the web?** It's taken to, since the note has to
-  display offline. They aren't fetched: each gets a placeholder, and the report gives its address.
-  So a newsletter that keeps all its pictures on the web is exported without them.
-- **Which side loses its brackets, and which has its escapes decoded?** This follows RFC 2392: the
-  Content-ID loses its brackets, and the reference is decoded, once. So `cid:a%40b` matches `<a@b>`
-  but not `<a%40b>`, and `cid:<a@b>` doesn't match `<a@b>`.
-- **Does a reference in a comment that only Outlook shows count?** It's taken not to, since no
-  browser shows it. It keeps its `cid:`, and a picture that only it uses is kept as an attachment.
-- **Should a picture that a browser may not display be linked as an attachment too?** It isn't, once
-  an image refers to it. That affects one in a `<noscript>` or a hidden element, and one that's only
-  a `2x` version of a missing picture. A hidden element that's left open hides the list of
-  attachments too, though the report still has it.
-- **Can a reference match the Content-ID of a whole multipart,** as Apple's appledouble may have? It
-  can't, since that has no file. It gets a placeholder, and the pictures inside are attachments. So
-  is a picture that the HTML names by its Content-Location.
-- **Which part wins if IDs repeat, and the HTML's own multipart/related has none of them?** The
-  first in the message does, which may be another body's. RFC 2557 would prefer an enclosing one's.
+- **Should other pictures with no type be found too?** Only a PNG, JPEG, GIF or WebP with no name
+  is. An untyped BMP, TIFF or SVG that stands where text does is read as text, and isn't saved. An
+  untyped picture that has a name is saved, but may be printed in the note too, if it comes first.
 - **Is `unknown-8bit` a character set that isn't known, or no character set?** It's taken for the
   first, as are `unknown` and `x-unknown`, so text under it that isn't UTF-8 is reported.
 - **Does a `<meta>` in the body, too late to be used, make up for an unknown character set?** It
@@ -37,17 +23,27 @@
 6. No `<link>` in my note names anything outside its folder, whatever its `rel`.
 
 ## Other rules
+- Pictures on the web aren't fetched. Each gets a placeholder, and the report gives its address.
+- Matching follows RFC 2392: the Content-ID loses its brackets, and the reference is decoded, once.
+  So `cid:a%40b` matches `<a@b>` but not `<a%40b>`, and `cid:<a@b>` doesn't match `<a@b>`.
 - IDs are case-sensitive, though `cid:` itself isn't. A `#` or a `?` is part of the ID, and so is a
   `%` that doesn't begin an escape. Space around an address and line breaks in it are ignored, and
   so are comments around a Content-ID's brackets. If anything else is outside them, the whole field
   is the ID.
 - If several parts have one ID, the first in the same multipart/related as the HTML wins. Otherwise
-  the first of the message's own parts does, and then the first in an attached message.
+  the first of the message's own parts does, which may be another body's, and then the first in an
+  attached message.
+- A reference can't match the Content-ID of a whole multipart, or a part's Content-Location. It gets
+  a placeholder, and those pictures are attachments.
 - The note's own text isn't a part that a reference can match, unless the sender gave it a file
   name. Then it's saved as an attachment too.
 - References are looked for in attributes that hold addresses, in `srcset` and in CSS. Those in
   text, `alt` and comments are left alone, and so are references to the page's own elements, such as
-  `url(#fade)`.
+  `url(#fade)`. That goes for a comment that only Outlook shows too, so a picture that only it uses
+  is an attachment.
+- A picture that an image refers to isn't linked as an attachment, even if a browser may not display
+  it, as in a `<noscript>`, a hidden element or a `2x` version of a missing picture. A hidden
+  element that's left open hides the list of attachments too, though the report still has it.
 - A `<` before a letter is escaped unless it begins a tag, even in a comment or a value. Text that
   has one is dropped if it's never shown, as in a script. A `<plaintext>` becomes a `<pre>`.
 - A style sheet in SVG ends at the first tag inside it, and may lose its `<!-- -->` comments.
@@ -83,3 +79,4 @@
   and the report gives the name. Any other guess is damage only if some bytes can't be read.
 - A message is refused if a plain text's header, counted once for each file that's uuencoded in it,
   is over 100 times that text's size with its header. It would take too much memory.
+- Encoded messages that are nested in each other may take their size in memory at each level.

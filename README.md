@@ -38,6 +38,9 @@ Text in a character set that isn't known is reported as damage, unless it's vali
 names one that is. Text that names no character set, or only US-ASCII, is guessed to be UTF-8 or
 Windows-1252 with no warning, so it may be garbled even with exit code 0.
 
+A picture that's sent with no name, and with no type or as plain text, is found if it's a PNG, JPEG,
+GIF or WebP. One in another format may be read as text.
+
 ## What's proved
 
 These hold for each part and each reference that's found. Finding them is only tested.
