@@ -66,8 +66,9 @@ pub fn type_of_part(labeled: Str, name: Str?, contents: [u8]) -> Text {
 
 // Returns the type of a PNG, JPEG, GIF or WebP. Words can begin as one does, but have no zero byte.
 pub fn binary_picture_type(contents: [u8]) -> Text? {
+  if not contents.has(0) { return none }
   format = try format_of_contents(contents)
-  if format != :svg and contents.has(0) { format.media_type() } else { none }
+  if format != :svg { format.media_type() } else { none }
 }
 
 // Some mail programs send every file as application/octet-stream, so the name counts too.
