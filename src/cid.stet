@@ -80,7 +80,6 @@ fn after_comments(value: [u8]) -> [u8] {
 
   var depth = 0, is_escaped = false
   for at, byte in value {
-    invariant depth >= 0 and if is_escaped { depth > 0 }
     invariant every end in at..=value.size {
       comments_open_after(value[..end], 0)
         == comments_open_after(value[if is_escaped { min(at + 1, end) } else { at }..end], depth)
