@@ -140,19 +140,20 @@ fn find_groups(part: mime.Part, group: Int?, edit groups: Map<Int, Int>) {
 }
 
 fn Message.add_body(edit self, part: mime.Part, group: Int?) {
+  unknown = charset_to_report(part)
+
   // Text that names no charset is read by a guess, which only counts as damage if it shows.
   var text = part.text_strict() catch e {
     guessed = guess_text(part)
-    unknown = charset_to_report(part, guessed)
     if e is mime.DecodeError(_) or (unknown is none and guessed.contains("\u{fffd}")) {
       @damage.push("the text: {e}")
     }
 
-    if unknown is some(name) {
-      @damage.push("the text: its character set, \"{name}\", isn't known")
-    }
-
     guessed
+  }
+
+  if unknown is some(name) {
+    @damage.push("the text: its character set, \"{name}\", isn't known")
   }
 
   // ISO-2022-JP passes for UTF-8, but shows itself by its escapes.
@@ -170,10 +171,10 @@ fn guess_text(part: mime.Part) -> Text {
 }
 
 // Returns the charset in a text's header if it isn't known, and nothing makes up for that.
-fn charset_to_report(part: mime.Part, guessed: Str) -> Text? {
+fn charset_to_report(part: mime.Part) -> Text? {
   name = try part.headers.param_lossy("content-type", "charset")
-  if not is_unknown_charset(name) or part.decoded_body_lossy().utf8() is not none { return none }
-  if is_html(part) and has_known_meta_charset(guessed) { none } else { name }
+  if part.decoded_body_lossy().utf8() is not none or not is_unknown_charset(name) { return none }
+  if is_html(part) and has_known_meta_charset(part.text_lossy()) { none } else { name }
 }
 
 fn is_unknown_charset(name: Str) -> Bool {

@@ -123,6 +123,14 @@ test "an unknown character set is reported just when nothing else says how to re
   }
 }
 
+test "an unknown character set is reported for UTF-16 too, unless a <meta> names that" {
+  (name, markup) = (each("x-cyr", "unknown-8bit"), each("<p>", "<meta charset=utf-16>"))
+  text = concat([[0xff, 0xfe], markup.bytes.flat_map(byte => [byte, 0])])
+  mail = parse(concat(["Content-Type: text/html; charset={name}\n\n", text]))
+  expect mail.bodies[0].html == markup
+  expect mail.damage.size == if markup == "<p>" { 1 } else { 0 }
+}
+
 test "an unknown character set is reported beside other damage, in any body" {
   (encoding, body, problem) = each(
     ("base64", concat(["8NLJ1"]), mime.DecodeError.damaged),
