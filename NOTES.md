@@ -1,14 +1,13 @@
 # Notes
 
 ## Open questions
-- **Should other pictures with no type be found too?** Only a PNG, JPEG, GIF or WebP with no name
-  is. An untyped BMP, TIFF or SVG that stands where text does is read as text, and isn't saved. An
-  untyped picture that has a name is saved, but may be printed in the note too, if it comes first.
-- **Is `unknown-8bit` a character set that isn't known, or no character set?** It's taken for the
-  first, as are `unknown` and `x-unknown`, so text under it that isn't UTF-8 is reported.
-- **Does a `<meta>` in the body, too late to be used, make up for an unknown character set?** It
-  doesn't, since the text is still garbled. Nor does a byte order mark or an XML declaration,
-  though the text is read by those.
+- **Which lines are "like" the ticket's `From ` line?** Those with one sender and then only a date:
+  a weekday, month, day, time and year in any order, and maybe a zone. So "From 10:00 on 4 January
+  2027" and "From ann@example.com" are prose, and a file that begins with one isn't a mailbox. Some
+  versions of Thunderbird write just `From ` or `From -`, which counts if a header field follows.
+- **May the index shorten a sender or a subject?** It cuts each at 2,000 bytes, or else memory could
+  grow with the messages' total size. The note shows them whole.
+- **Does a count in the mailbox's report have commas?** It does, as in a note's: "2,000 notes".
 
 ## Rules that must always hold
 1. My note has no broken pictures. Every image reference in it names a file saved beside it, or a
@@ -19,8 +18,12 @@
    slash or a control character, never start with a dot, and are distinct within a note.
 4. No picture is lost or doubled. Every image part is saved exactly once, whether or not anything
    refers to it, and even if the sender gave it no type.
-5. An export never overwrites my files, and never leaves half a note.
+5. An export never overwrites my files, and never leaves half a note or half a mailbox.
 6. No `<link>` in my note names anything outside its folder, whatever its `rel`.
+7. Every message in my mailbox is saved exactly once, as a note that the index links to or as an
+   unreadable message that the report lists.
+8. A note never shows a picture from another message of the mailbox.
+9. No subject can hide a folder, put one outside FOLDER, or make two notes share one.
 
 ## Other rules
 - Pictures on the web aren't fetched. Each gets a placeholder, and the report gives its address.
@@ -58,6 +61,8 @@
 - A part with no name, whose type is missing or text/plain, is an image if it begins as a PNG, JPEG,
   GIF or WebP does and holds a zero byte. Wherever it stands, it's then like any other image, and
   adds nothing to the note's text. Words that only begin with "GIF89a" aren't an image.
+- An untyped BMP, TIFF or SVG that stands where text does is read as text, and isn't saved. An
+  untyped picture that has a name is saved, but may be printed in the note too, if it comes first.
 - Files that aren't images, such as a PDF receipt, are kept as attachments too. So is an image that
   the HTML only links to, or puts in a frame or an object.
 - An attached message is kept whole as an attachment, and its images are also saved as files.
@@ -66,6 +71,8 @@
   none is HTML, an HTML attachment that has no file name is added to them.
 - The note is UTF-8, and its title is the subject. It tells the browser to run no scripts, send no
   forms and load nothing but local pictures, so linked style sheets and fonts aren't used.
+- A note shows whichever of Subject, From, To and Date its message has above its text, decoded and
+  never as markup. Of a field that's repeated, it shows the first.
 - `<base href>`, `<meta charset>`, `<meta http-equiv>` and `<iframe srcdoc>` lose those attributes.
 - A file keeps the sender's name where it can. Leading dots are dropped, unsafe characters become
   `_`, a stem is cut at 120 bytes, a picture in a known format gets a picture's extension, and names
@@ -77,6 +84,27 @@
 - It's damage if a text's header names a character set that isn't known, no `<meta>` in its HTML
   names one that is, and the text isn't valid UTF-8. The text is still saved, as it was guessed,
   and the report gives the name. Any other guess is damage only if some bytes can't be read.
+- `unknown-8bit`, `unknown` and `x-unknown` are character sets that aren't known. A `<meta>` in the
+  body, a byte order mark or an XML declaration doesn't make up for one.
 - A message is refused if a plain text's header, counted once for each file that's uuencoded in it,
   is over 100 times that text's size with its header. It would take too much memory.
 - Encoded messages that are nested in each other may take their size in memory at each level.
+- In a mailbox, each message follows a `From ` line, whatever a Content-Length says. It loses that
+  line, one empty line at its end, and one `>` from each line that begins `>From `, `>>From ` and so
+  on. Duplicates and messages that are flagged as deleted are exported too.
+- Without `--mailbox`, a mailbox of two or more messages is refused. One message after a `From `
+  line is exported as it's written, and keeps its `>`.
+- A message's folder holds exactly what exporting it alone gives. One that would be refused alone,
+  even an empty one, is kept whole as `unreadable-N.eml`, where N is its place, from 1.
+- A folder is named by day and subject. The day is the Date's, in its own time zone, or `undated`.
+  The subject is trimmed, each run of white space becomes one space, and an empty one is
+  `no subject`. Unsafe characters become `_`. The name is cut to 120 bytes, between characters, and
+  loses its last dots and spaces.
+- If a folder's name is taken, ignoring case and how accents are stored, it gets the first free of
+  `-2`, `-3` and so on at its very end, in mailbox order.
+- The index gives each note's day, sender and subject, and marks those that are damaged or have
+  missing images. The newest day is first, undated notes are last, and ties keep mailbox order.
+  Unreadable messages follow. It runs and fetches nothing, and works when FOLDER is moved.
+- A mailbox's report lists, in mailbox order, the unreadable messages, the damaged notes and those
+  with missing images, and counts the notes with images that weren't fetched. A note has missing
+  images if it has a placeholder for anything but an image from outside.
