@@ -5,7 +5,7 @@ import server/scenarios {
   CommandResult, check_all_or_nothing, check_concurrent, main_host, read_file, run_command,
   write_file,
 }
-import ./samples { after_policy, file, html, multipart, png }
+import ./samples { after_policy, file, heading_of, html, multipart, png }
 
 fn with_tool(scene: fn()) {
   soup = html("<p>Soup</p>")
@@ -178,6 +178,9 @@ fn export_receipt(rest: Str) -> CommandResult {
   run_command("mail.eml note")
 }
 
+const receipt_top = "<title>Your receipt</title>\n"
+  + heading_of(["Subject: Your receipt", "From: Shop &lt;shop@e.example&gt;"])
+
 // This ends a header, and has a whole PNG for its body.
 const pixel = """
   Content-Transfer-Encoding: base64
@@ -191,7 +194,7 @@ test "a picture with no type is shown, and isn't printed as text" with scenarios
   with_tool(() => {
     expect export_receipt(source)
       == CommandResult { stdout: "Saved note.html with 1 inline image.\n" }
-    expect body_of("note") == "<title>Your receipt</title>\n<img src=\"image.png\">"
+    expect body_of("note") == "{receipt_top}<img src=\"image.png\">"
     expect files_on_disk().get("note/image.png")
       == codec.from_base64_wrapped(pixel.cut_text("\n\n").1 else "")
   })
@@ -279,7 +282,7 @@ test "text in a character set that isn't known is saved, and reported" with scen
       stderr: "mailnote: the note is saved, but the message is damaged\n",
     }
 
-    expect body_of("note") == "<title>Your receipt</title>\n<p>ðÒÉ×ÅÔ\n"
+    expect body_of("note") == "{receipt_top}<p>ðÒÉ×ÅÔ\n"
   })
 }
 

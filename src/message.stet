@@ -6,6 +6,9 @@ import ./formats
 
 pub data Message {
   subject: Text?,
+  sender: Text?,
+  recipients: Text?,
+  date: Text?,
   bodies: List<Body> = [],
   parts: List<Part> = [],
   damage: List<Text> = [],  // what's wrong with its structure or its text
@@ -43,7 +46,13 @@ pub fn parse(source: [u8]) -> Message {
   var (root, problems) = mime.parse(source, limits)
   if root.headers.fields().is_empty() { fail NotMail {} }
 
-  var mail = Message { subject: root.headers.get_text("subject") }
+  var mail = Message {
+    subject: root.headers.get_text("subject"),
+    sender: root.headers.get_text("from"),
+    recipients: root.headers.get_text("to"),
+    date: root.headers.get_text("date"),
+  }
+
   label_pictures(edit root)
   check_cost(root)
 

@@ -25,11 +25,32 @@ pub fn from_message(mail: Message) -> Note {
   }
 
   Note {
-    page: page.assemble(mail.subject, sections),
+    page: page.assemble(mail.subject, sections, heading(mail)),
     report: report.write(linked, damage),
     is_damaged: not damage.is_empty(),
     links: linked,
   }
+}
+
+// Each line has a style of its own, so that it can be read whatever the message's styles are.
+fn heading(mail: Message) -> Html {
+  fields: List<(Text, Text?)> = [
+    ("Subject", mail.subject),
+    ("From", mail.sender),
+    ("To", mail.recipients),
+    ("Date", mail.date),
+  ]
+
+  var lines = List<Html>()
+  for (name, field) in fields {
+    value = field else continue
+    lines.push("""
+      <div style="all: initial; display: block; padding: 2px 8px; font: 14px sans-serif; color: black; background: #eee">{name}: {value}</div>
+
+      """)
+  }
+
+  Html.join(lines)
 }
 
 fn attachment_list(names: [Text]) -> Html {

@@ -1,6 +1,7 @@
+import codec
 import html as tokenizer
 import url
-import ./samples { after_policy, file, html, multipart, plain, png }
+import ./samples { after_policy, file, heading_of, html, multipart, plain, png }
 
 fn export(parts: [Text]) -> Note { from_message(message.parse(multipart("related", parts))) }
 
@@ -190,7 +191,46 @@ test "a picture in a data: address is named by its contents" {
 
 test "the subject is the note's title" {
   mail = message.parse("Subject: =?utf-8?Q?Cr=C3=A8me?=\n" + html("<p>"))
-  expect from_message(mail).body() == "<title>Crème</title>\n<p>"
+  expect from_message(mail).body() == "<title>Crème</title>\n{heading_of(["Subject: Crème"])}<p>"
+}
+
+test "the subject, sender, recipients and date are decoded, and shown above the text" {
+  header = """
+    date: Mon, 4 Jan 2027 23:30:00 -0800
+    TO: ann@example.com,
+     =?iso-8859-1?Q?Zo=EB?= <zoe@example.com>
+    Cc: bob@example.com
+    From: =?utf-8?B?Q2Fmw6k=?= <shop@example.com>
+    Subject: Soup
+
+    """
+
+  heading = heading_of([
+    "Subject: Soup",
+    "From: Café &lt;shop@example.com&gt;",
+    "To: ann@example.com, Zoë &lt;zoe@example.com&gt;",
+    "Date: Mon, 4 Jan 2027 23:30:00 -0800",
+  ])
+
+  expect from_message(message.parse(header + html("<p>"))).body()
+    == "<title>Soup</title>\n{heading}<p>"
+}
+
+test "only the fields that a message has are shown, even if it has no text" {
+  name = each("From", "To", "Date")
+  source = "{name}: x\n" + each(plain(""), png("a", "a.png", "A"))
+  expect from_message(message.parse(source)).body().starts_with(heading_of(["{name}: x"]) + "<")
+}
+
+test "a field is never markup" (scraps: List<Scrap>) {
+  name = each("Subject", "From", "To", "Date")
+  value = scraps.map(scrap => scrap.text).join("") + "&amp;</div>"
+  mail = message.parse("{name}: =?utf-8?B?{codec.base64(value)}?=\n" + html("<p>"))
+  page = from_message(mail).page
+  expect start_tags(page).filter(tag => tag != "title") == ["meta", "meta", "div", "p"]
+
+  texts = tokenizer.tokens(page).filter_map(token => if token is :text(text) { text } else { none })
+  expect texts.join("").ends_with("\n{name}: {value}\n")
 }
 
 // A model of the spec. Each ID has its field and an address that names it, worked out by hand.

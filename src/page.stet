@@ -16,12 +16,34 @@ const head: Html = """
   <meta http-equiv="Content-Security-Policy" content="default-src 'none'; img-src 'self' file:; style-src 'unsafe-inline'; font-src data:; base-uri 'none'; form-action 'none'">
   """
 
-// Makes one page of `sections`, which came from `rewrite` or are our own.
-pub fn assemble(title: Str?, sections: [Text]) -> Text {
+// Makes one page of `sections`, which came from `rewrite` or are our own, with `heading` above.
+pub fn assemble(title: Str?, sections: [Text], heading: Html = "") -> Text {
   var page = sections.map(section => with_drawings_closed(closed(section))).join(separator)
+  page.insert(start_of_body(page), heading.text())
   title_element: Html = if title is some(words) { "<title>{words}</title>\n" } else { "" }
   page.insert(editing.place_in_head(page), "{head.text()}\n{title_element.text()}")
   page
+}
+
+// Returns an offset that's past what the page's head holds, and before anything that's shown.
+fn start_of_body(page: Str) -> Int {
+  var tokens = html.tokenizer(page), is_in_raw_text = false
+  var start = tokens.position
+  while tokens.next() is some(token) {
+    match token {
+      :start(tag) if tag.name == "body" => return tokens.position
+      :start(tag) if tag.name is "title" | "style" | "script" => is_in_raw_text = true
+      :start(tag) if tag.name is "html" | "head" | "meta" | "link" | "base" => {}
+      :end(name) if is_in_raw_text or name == "head" => is_in_raw_text = false
+      :text(text) if is_in_raw_text or text.is_blank() => {}
+      :comment(_) => {}
+      :start(_) | :end(_) | :text(_) => break
+    }
+
+    if not is_in_raw_text { start = tokens.position }
+  }
+
+  start
 }
 
 // Ends a comment or an element of raw text that's still open, as in a message that was cut short.

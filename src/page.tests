@@ -224,3 +224,31 @@ test "however a message begins, our policy is in force first" (bodies: List<List
   expect policy_of(assemble("Soup", sections)) is some(policy)
     and policy == policy_of(assemble(none, []))
 }
+
+test "the heading is the first thing in the body" {
+  (before, after) = each(
+    ("", "Soup"),
+    ("<!doctype html>\n", "<p hidden>Soup<body>"),
+    ("<html><head><title>A</title><style>p \{}</style><link></head>\n<body id=a>", "\nSoup"),
+    ("<head><!-- a --><script>a</script></head>", "<table><tr>"),
+    ("<head><meta>", "<template><body>"),
+  )
+
+  expect assemble(none, [before + after], "<u>Ann</u>").replace("{head.text()}\n", "")
+    == "{before}<u>Ann</u>{after}"
+}
+
+test "however a message begins, the heading is shown first" (bodies: List<List<Opening>>) {
+  sections = bodies.map(pieces => marked(pieces.map(piece => piece.text).join("")))
+  page = assemble("Soup", sections, "<u>Ann</u>")
+  expect policy_of(page) == policy_of(assemble(none, []))
+
+  tokens = html.tokens(page)
+  heading_at = tokens.find(:start(html.Tag { name: "u" })) else panic("no heading")
+  for at in 1..heading_at {
+    if tokens[at] is :text(text) and not text.is_blank() {
+      expect tokens[..at].last_where(token => token is not :text(_)) is some(:start(tag))
+        and tag.name is "title" | "script"
+    }
+  }
+}

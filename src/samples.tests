@@ -7,6 +7,13 @@ pub fn after_policy(page: Str) -> Str {
   policy.cut_text(">\n").1 else panic("the policy doesn't end")
 }
 
+// Returns the markup that shows these lines above a note's text. They have to be escaped already.
+pub fn heading_of(lines: [Text]) -> Text {
+  style = "all: initial; display: block; padding: 2px 8px; font: 14px sans-serif; color: black; "
+    + "background: #eee"
+  lines.map(line => "<div style=\"{style}\">{line}</div>\n").join("")
+}
+
 pub fn html(markup: Str) -> Text { "Content-Type: text/html; charset=utf-8\n\n{markup}" }
 
 pub fn plain(text: Str) -> Text { "Content-Type: text/plain\n\n{text}" }
