@@ -38,3 +38,10 @@ pub fn multipart(kind: Str, parts: [Text]) -> Text {
   for part in parts { source.add("--{kind}\n{part}\n") }
   source + "--{kind}--\n"
 }
+
+pub const from_line = "From ann@example.com Mon Jan  4 10:00:00 2027\n"
+
+// Each message has to end its last line, and to have no line that needs quoting.
+pub fn mailbox_of(messages: [Text]) -> Text {
+  messages.map(source => "{from_line}{source}\n").join("")
+}

@@ -1,0 +1,113 @@
+import extra/mbox as library
+import ./samples { from_line, mailbox_of }
+
+// Returns the chunks last first, so that `pop` gives them in order.
+fn chunks_of(file: [u8], size: Int) -> List<List<u8>> {
+  file.chunks(size).map(chunk => copy chunk).reversed()
+}
+
+fn split(file: [u8], chunk_size: Int = 1000) -> List<Text> {
+  var chunks = chunks_of(file, chunk_size), messages = List<Text>()
+  var reader = Reader.open(() => chunks.pop())
+  while reader.next(() => chunks.pop()) is some(message) { messages.push(message.utf8_lossy()) }
+  messages
+}
+
+test "an empty file has no messages, and any other has to begin with a From line" {
+  expect split("") == []
+  start = each("\n", "From: Ann\n", "From here on\n", ">", " ", "\u{feff}")
+  expect split(start + mailbox_of(["A: b\n"])) fails NotMailbox {}
+  expect split(mailbox_of(["A: b\n"]).replace("\n", "\r")) fails NotMailbox {}
+}
+
+test "a message follows each From line that mail programs write" {
+  line = each(
+    "From ann@example.com Mon Jan  4 10:00:00 2027",
+    "From - Mon Jan 04 10:00:00 2027",
+    "From - Mon, 04 Jan 2027 10:00:00 GMT",
+    "From - Mon Jan 04 2027 10:00:00 GMT+0100 (CET)",
+    "From 1787654321098765432@xxx Mon Jan 04 10:00:00 +0000 2027",
+    "From MAILER-DAEMON Mon Jan  4 10:00 2027 -0800",
+    `From "Ann Lee"@example.com Mon Jan  4 10:00:00 2027`,
+    "From  Mon Jan  4 10:00:00 2027",
+    "From -",
+    "From ",
+  )
+
+  end = each("\n", "\r\n")
+  gap = each(end, "")
+  expect split("{line}{end}A: 1{end}{gap}{line}{end}A: 2{end}{gap}") == ["A: 1{end}", "A: 2{end}"]
+}
+
+test "prose begins no message, even if a field follows it" {
+  line = each(
+    "From here on",
+    "From 10:00 to 12:00 on 4 January 2027 we're closed",
+    "From 10:00 on Mon 4 Jan 2027",
+    "From Mon Jan  4 10:00:00 2027",
+    "From Monday, 4 January 2027 at 9:05 p.m.",
+    "From Ann Mon Jan  4 10:00:00 2027 onward",
+    "From what I saw on Mon Jan  4 10:00:00 2027",
+    `From the "news" Mon Jan  4 10:00:00 2027`,
+    "From ann@example.com",
+    "From - the team",
+    "from ann@example.com Mon Jan  4 10:00:00 2027",
+    " From ann@example.com Mon Jan  4 10:00:00 2027",
+  )
+
+  source = "A: b\n\nHello\n\n{line}\nSubject: Soup\n"
+  expect split(mailbox_of([source])) == [source]
+}
+
+test "a From with nothing after it is prose, unless a field follows it" {
+  source = "A: b\n\nFrom \n{each("", "\n", "our shop: soup\n", "https://example.com/\n")}"
+  expect split(mailbox_of([source])) == [source]
+}
+
+test "a Content-Length can't take in the next message" {
+  second = "Subject: Second\n\nHi\n"
+  first = "Content-Length: {"Hello\n\n{from_line}{second}".size + each(-1..2)}\n\nHello\n"
+  expect split(mailbox_of([first, second])) == [first, second]
+}
+
+test "a quoted From loses one >, and other quotes lose none" {
+  expect split("{from_line}>From a\n>>>From b\n> From c\n>From: d\na>From e\n>{from_line}")
+    == ["From a\n>>From b\n> From c\n>From: d\na>From e\n{from_line}"]
+}
+
+test "a message may be empty, or cut short" {
+  expect split("{from_line}{from_line}\n{from_line}\n\n{from_line}A: b") == ["", "", "\n", "A: b"]
+  expect split(from_line + from_line.trim_end()) == ["", ""]
+}
+
+table Line  | text: Str {
+  field     | "Subject: Soup\n"
+  empty     | "\n"
+  empty_dos | "\r\n"
+  separator | "From ann@example.com Mon Jan  4 10:00:00 2027\n"
+  bare      | "From \n"
+  prose     | "From here on\r\n"
+  quote     | ">"
+}
+
+type ChunkSize = Int where 1 <= it <= 200
+
+test "what another library writes is read back, in chunks of any size" (
+  made: List<List<Line>>,
+  chunk_size: ChunkSize,
+) {
+  messages = made.map(lines => lines.map(line => line.text).join("") + "\n")
+  var file = List<u8>()
+  for source in messages {
+    library.write(library.Message { bytes: source.bytes }, edit file)
+  }
+
+  expect split(file, chunk_size) == messages
+}
+
+test "a message is returned before much of the next has been read" {
+  file = mailbox_of(List.filled(100, "A: b\n\n{"Soup\n".repeat(100)}"))
+  var chunks = chunks_of(file, 10)
+  var reader = Reader.open(() => chunks.pop())
+  while reader.next(() => chunks.pop()) is not none { expect reader.unread.size < 100 }
+}
