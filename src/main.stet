@@ -7,6 +7,7 @@ import io
 import system
 import ./browser
 import ./folder
+import ./mbox
 import ./message
 import ./note { Note }
 
@@ -27,8 +28,8 @@ claim never uses files except [files.read, save, browser.open]
 claim before file_trees.save_tree_with(_, options, _) { not options.replace_target }
 
 fn read_message(file: Path?) -> message.Message {
-  input = io.reader_or_stdin(file)
-  message.parse(input.read_all())
+  var input = io.reader_or_stdin(file)
+  message.parse(mbox.read_single(() => input.next()))
 }
 
 // The folder appears whole or not at all, and never replaces one that has anything in it.

@@ -5,7 +5,7 @@ import server/scenarios {
   CommandResult, check_all_or_nothing, check_concurrent, main_host, read_file, run_command,
   write_file,
 }
-import ./samples { after_policy, file, heading_of, html, multipart, png }
+import ./samples { after_policy, file, from_line, heading_of, html, mailbox_of, multipart, png }
 
 fn with_tool(scene: fn()) {
   soup = html("<p>Soup</p>")
@@ -101,6 +101,28 @@ test "a message that can't be read leaves no note" with scenarios {
     }
 
     expect read_file("out/note.html") is none
+  })
+}
+
+test "a mailbox of two messages isn't taken for one" with scenarios {
+  with_tool(() => {
+    expect run_command("- out", input: mailbox_of([html("Soup\n"), html("Tea\n")]))
+      == CommandResult {
+        exit_code: 2,
+        stderr: "mailnote: can't read the message: "
+          + "it's a mailbox of several messages, so export it with --mailbox\n",
+      }
+
+    expect read_file("out/note.html") is none
+  })
+}
+
+test "one message is exported as it's written, with or without a From line" with scenarios {
+  (start, text) = each((from_line, ">From Ann\nFrom here on\n\n"), ("", "a\n\n{from_line}A: b\n"))
+  with_tool(() => {
+    expect run_command("- out", input: start + html(text))
+      == CommandResult { stdout: "Saved note.html with 0 inline images.\n" }
+    expect body_of("out") == text
   })
 }
 

@@ -10,7 +10,28 @@ NotMailbox is Shown {
   }
 }
 
-// Each method takes a `source`, which returns the file's next chunk, or none at its end.
+pub type SeveralMessages {}
+
+SeveralMessages is Shown {
+  fn text(self) -> LogLine {
+    "it's a mailbox of several messages, so export it with --mailbox"
+  }
+}
+
+// Returns a whole file as it's written, unless it's a mailbox of two or more messages. Then it
+// fails as soon as it finds the second. `source` returns the next chunk, or none at the end.
+pub fn read_single<E>(source: fn() -> List<u8>? fails E) -> List<u8> {
+  var reader = Reader {}
+  if not reader.has_from_line_at(0, source) {
+    while not reader.has_all { reader.read_chunk(source) }
+    return reader.unread
+  }
+
+  entry = reader.next_entry(source)
+  if not reader.unread.is_empty() { fail SeveralMessages {} }
+  entry
+}
+
 pub type Reader { unread: List<u8> = [], has_all: Bool = false }
 
 // Fails unless the file is empty or begins with a From line.
@@ -52,8 +73,12 @@ fn Reader.end_of_line<E>(edit self, start: Size, source: fn() -> List<u8>? fails
     if @unread[searched..].find('\n') is some(size) { return searched + size + 1 }
     searched = @unread.size
     if @has_all { return searched }
-    if source() is some(chunk) { @unread.extend(chunk) } else { @has_all = true }
+    @read_chunk(source)
   }
+}
+
+fn Reader.read_chunk<E>(edit self, source: fn() -> List<u8>? fails E) {
+  if source() is some(chunk) { @unread.extend(chunk) } else { @has_all = true }
 }
 
 // Drops an entry's From line, the empty line at its end and the > that quotes each From.

@@ -111,3 +111,14 @@ test "a message is returned before much of the next has been read" {
   var reader = Reader.open(() => chunks.pop())
   while reader.next(() => chunks.pop()) is not none { expect reader.unread.size < 100 }
 }
+
+test "a file is read whole unless it's a mailbox of several" (lines: List<Line>, size: ChunkSize) {
+  file = lines.map(line => line.text).join("")
+  count = split(file).size catch NotMailbox(_) { 0 }
+  var chunks = chunks_of(file, size)
+  if count >= 2 {
+    expect read_single(() => chunks.pop()) fails SeveralMessages {}
+  } else {
+    expect read_single(() => chunks.pop()) == file.bytes
+  }
+}
