@@ -1,4 +1,4 @@
-// Chooses the names of a note's files. The sender suggests them, so nothing about them is trusted.
+// Chooses the names of files and folders. The sender suggests them, so nothing in them is trusted.
 import unicode
 
 // Most disks allow 255 bytes. These leave room for a number, and for accents stored apart.
@@ -9,7 +9,7 @@ const max_extension_bytes = 16
 const devices: List<Text> = ["con", "prn", "aux", "nul"]
   + ["com", "lpt"].flat_map(device => List.filled_by(10, digit => "{device}{digit}"))
 
-// The names that one note has used.
+// The names that are used in one folder.
 pub type Names {
   keys: Set<Text> = Set(),
 
@@ -41,6 +41,21 @@ pub fn Names.reserve(edit self, wanted: Str) -> Text {
   }
 
   (stem, extension) = split(wanted)
+  @take_first_free(stem, extension)
+}
+
+// Works as `reserve` does, but for a folder, whose name has no extension.
+pub fn Names.reserve_folder(edit self, wanted: Str) -> Text {
+  claim is_safe(result)
+  claim not (old self).is_taken(result) and @is_taken(result)
+  claim every name: Text {
+    if (old self).is_taken(name) { @is_taken(name) }
+  }
+
+  @take_first_free(safe(wanted).first_bytes(max_stem_bytes).trim_end_chars(ascii_set(". ")), "")
+}
+
+fn Names.take_first_free(edit self, stem: Str, extension: Str) -> Text {
   var name = safe("{stem}{extension}")
   edit number = @last_numbers.get_or_insert(key(name), 1)
   while @keys.has(key(name)) {

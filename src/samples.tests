@@ -1,5 +1,8 @@
 // Builds mail for the tests.
 import codec
+import ./catalog { Catalog }
+import ./message
+import ./note
 
 // Returns what follows the policy that's put in every note's head.
 pub fn after_policy(page: Str) -> Str {
@@ -44,4 +47,18 @@ pub const from_line = "From ann@example.com Mon Jan  4 10:00:00 2027\n"
 // Each message has to end its last line, and to have no line that needs quoting.
 pub fn mailbox_of(messages: [Text]) -> Text {
   messages.map(source => "{from_line}{source}\n").join("")
+}
+
+pub fn catalog_of(messages: [Text]) -> Catalog {
+  var listed = Catalog.new()
+  for source in messages {
+    mail = message.parse(source) catch _ {
+      _ = listed.add_unreadable()
+      continue
+    }
+
+    _ = listed.add_note(mail, note.from_message(mail))
+  }
+
+  listed
 }

@@ -1,0 +1,85 @@
+// Names the messages of a mailbox, and remembers what the index and the report say about each.
+import time
+import unicode
+import zone
+import ./message { Message }
+import ./names { Names, is_safe }
+import ./note { Note }
+
+// A field may be as long as its message, and these are kept until the whole mailbox is saved.
+const max_field_bytes = 2000
+
+pub data Entry {
+  folder: Text,
+  day: time.Date?,
+  sender: Text,
+  subject: Text,
+  is_damaged: Bool,
+  has_missing_images: Bool,
+  has_outside_images: Bool,
+}
+
+// Both lists are in mailbox order.
+pub type Catalog {
+  pub readonly notes: List<Entry> = [],
+  pub readonly unreadable: List<Text> = [],  // the file that each such message is kept in
+  names: Names,
+}
+  // No folder is hidden, outside the mailbox's own or shared by two notes.
+  claim every entry in @notes { is_safe(entry.folder) }
+  claim every i in 0..@notes.size, j in 0..i { @notes[i].folder != @notes[j].folder }
+  claim every entry in @notes { @names.is_taken(entry.folder) }
+
+pub fn Catalog.new() -> Catalog { Catalog { names: Names.new() } }
+
+pub fn Catalog.message_count(self) -> Int { @notes.size + @unreadable.size }
+
+// Adds the mailbox's next message, and returns the name of its note's folder.
+pub fn Catalog.add_note(edit self, mail: Message, exported: Note) -> Text {
+  claim @notes.size == old @notes.size + 1 and @notes.starts_with(old @notes)
+  claim @notes[@notes.size - 1].folder == result
+  claim @unreadable == old @unreadable
+
+  day = day_of(mail.date else "")
+  words = on_one_line(mail.subject else "")
+  subject = if words.is_empty() { "no subject" } else { words }
+  folder = @names.reserve_folder("{day_text(day)} {subject}")
+  placeholders = exported.links.placeholders
+  @notes.push(Entry {
+    folder,
+    day,
+    sender: shortened(on_one_line(mail.sender else "")),
+    subject: shortened(subject),
+    is_damaged: exported.is_damaged,
+    has_missing_images: placeholders.any(placeholder => placeholder.absence != :outside),
+    has_outside_images: placeholders.any(placeholder => placeholder.absence == :outside),
+  })
+
+  folder
+}
+
+// Adds the mailbox's next message, and returns the name of the file to keep it in.
+pub fn Catalog.add_unreadable(edit self) -> Text {
+  claim @unreadable == old @unreadable + [result]
+  claim @notes == old @notes
+
+  name = "unreadable-{@message_count() + 1}.eml"
+  @unreadable.push(name)
+  name
+}
+
+pub fn day_text(day: time.Date?) -> Text {
+  if day is some(date) { "{date}" } else { "undated" }
+}
+
+fn day_of(field: Str) -> time.Date? {
+  // The library would move a leap second to the next day.
+  parsed = try zone.parse_email_date(field.replace(":59:60", ":59:59"))
+  parsed.local_time().date
+}
+
+fn on_one_line(field: Str) -> Text { unicode.words(field).join(" ") }
+
+fn shortened(field: Str) -> Text {
+  if field.size <= max_field_bytes { field } else { "{field.first_bytes(max_field_bytes)}…" }
+}
