@@ -1,6 +1,7 @@
-// Tells the user what the note lacks, and what it has besides its pictures.
+// Tells the user what a note or a mailbox lacks, and what a note has besides its pictures.
 import printf
 import unicode
+import ./catalog { Catalog }
 import ./folder
 import ./links { Absence, Links, Placeholder, SavedPart }
 
@@ -42,6 +43,36 @@ pub fn write(linked: Links, damage: [Text]) -> Text {
   add_section(edit report, "The message is damaged, so the note may be incomplete", problems)
   add_placeholders(edit report, linked.placeholders)
   add_attachments(edit report, linked.parts)
+  report
+}
+
+// Whether `report` lists each unreadable message, and each note that's damaged or lacks an image.
+pub spec fn lists_problems(report: [u8], listed: Catalog) -> Bool {
+  (every name in listed.unreadable { has_entry(report, name.bytes + ['\n']) })
+    and every entry in listed.notes {
+      if entry.is_damaged or entry.has_missing_images {
+        has_entry(report, entry.folder.bytes + ['\n'])
+      }
+    }
+}
+
+pub fn write_for_mailbox(listed: Catalog) -> Text {
+  claim lists_problems(result, listed)
+
+  notes = listed.notes
+  damaged = notes.filter(entry => entry.is_damaged).map(entry => entry.folder)
+  incomplete = notes.filter(entry => entry.has_missing_images).map(entry => entry.folder)
+  unfetched = notes.count(entry => entry.has_outside_images)
+
+  var report =
+    "Saved {notes.size.with_noun("note")} from {listed.message_count().with_noun("message")}.\n"
+  add_section(edit report, "Messages that can't be read, kept as they came", listed.unreadable)
+  add_section(edit report, "Damaged notes", damaged)
+  add_section(edit report, "Notes with missing images", incomplete)
+  if unfetched > 0 {
+    report.add("\nNotes with images that weren't fetched: {unfetched.with_commas()}\n")
+  }
+
   report
 }
 

@@ -1,6 +1,6 @@
 import ./message
 import ./note
-import ./samples { file, html, multipart, png }
+import ./samples { catalog_of, file, html, multipart, png }
 
 fn report_on(parts: [Text]) -> Text {
   note.from_message(message.parse(multipart("related", parts))).report
@@ -55,6 +55,42 @@ test "a damaged data: address is listed by its start" {
 
     Images that are written out in the HTML, but can't be decoded:
       missing-1.svg stands for "data:image/png;base64,{"!".repeat(37)}…"
+
+    """
+}
+
+test "a mailbox's report leaves out what's empty, and counts in English" {
+  expect write_for_mailbox(catalog_of([])) == "Saved 0 notes from 0 messages.\n"
+  expect write_for_mailbox(catalog_of([html("")])) == "Saved 1 note from 1 message.\n"
+}
+
+test "a mailbox's report is in mailbox order, and a note may be in several sections" {
+  outside = "<img src=//example.com/a><img src=//example.com/b>"
+  listed = catalog_of([
+    "Subject: Tea\n" + multipart("related", [html("<img src=cid:b>{outside}"), png("a", "a", "")]),
+    "just words",
+    "Date: 5 Jan 2027 08:00 +0000\nSubject: Soup\n" + html("<img src=cid:a>"),
+    "Date: 6 Jan 2027 08:00 +0000\nSubject: Cake\n" + png("a", "a.png", ""),
+    html(outside),
+    "",
+  ])
+
+  expect write_for_mailbox(listed) == """
+    Saved 4 notes from 6 messages.
+
+    Messages that can't be read, kept as they came:
+      unreadable-2.eml
+      unreadable-6.eml
+
+    Damaged notes:
+      undated Tea
+      2027-01-06 Cake
+
+    Notes with missing images:
+      undated Tea
+      2027-01-05 Soup
+
+    Notes with images that weren't fetched: 2
 
     """
 }
