@@ -1,21 +1,27 @@
 // mailnote [--open] MESSAGE FOLDER
+// mailnote [--open] --mailbox MAILBOX FOLDER
 //
 // This module does the reading and writing. Apart from browser, the others only compute.
 import cli
+import error
 import file_trees
 import io
 import system
 import ./browser
+import ./catalog { Catalog }
 import ./folder
+import ./index
 import ./mbox
 import ./message
 import ./note { Note }
+import ./report
 
-// Exports a mail message as a note that displays offline.
+// Exports a mail message, or a whole mailbox, as notes that display offline.
 data Options {
   message: cli.FileOrDash,  // the message, such as an .eml file, or - for standard input
-  folder: cli.File,         // the note's folder, which has to be new or empty
-  open: Bool,               // show the note in your browser afterward
+  folder: cli.File,         // where to save it, which has to be a new or empty folder
+  mailbox: Bool,            // MESSAGE is an mbox file: save a note for each message, and an index
+  open: Bool,               // show the note or the index in your browser afterward
 }
 
 Options is cli.Cli { message as "MESSAGE", folder as "FOLDER" }
@@ -24,8 +30,14 @@ Options is cli.Cli { message as "MESSAGE", folder as "FOLDER" }
 type Failure = damaged(Text) | read_failed(Text) | write_failed(Text) | open_failed(Text)
 
 // The program changes the disk only by saving a folder, which may not replace the user's files.
-claim never uses files except [files.read, save, browser.open]
+claim never uses files except [files.read, save, save_mailbox, browser.open]
 claim before file_trees.save_tree_with(_, options, _) { not options.replace_target }
+
+const tree_options = system.TreeOptions {
+  max_total_bytes: system.no_limit,
+  max_entries: system.no_limit,
+  allow_empty_target: true,
+}
 
 fn read_message(file: Path?) -> message.Message {
   var input = io.reader_or_stdin(file)
@@ -35,12 +47,7 @@ fn read_message(file: Path?) -> message.Message {
 // The folder appears whole or not at all, and never replaces one that has anything in it.
 fn save(exported: Note, destination: Path) {
   // Every file of the note is written, and nothing else is.
-  claim if succeeds {
-    was_written(folder.page_name, exported.page)
-      and was_written(folder.report_name, exported.report)
-      and every file in exported.links.folder.files { was_written(file.name, file.contents) }
-  }
-
+  claim if succeeds { was_note_written("", exported) }
   claim if succeeds {
     add_to_tree.calls.size == exported.links.folder.files.size + 2
   }
@@ -51,30 +58,74 @@ fn save(exported: Note, destination: Path) {
   claim file_trees.save_tree_with.calls.size == 1
   claim if succeeds { file_trees.save_tree_with returned _ }
 
-  options = system.TreeOptions {
-    max_total_bytes: system.no_limit,
-    max_entries: system.no_limit,
-    allow_empty_target: true,
-  }
-
-  file_trees.save_tree_with(destination, options, (edit tree) => {
-    add_to_tree(edit tree, folder.page_name, exported.page)
-    add_to_tree(edit tree, folder.report_name, exported.report)
-    for file in exported.links.folder.files { add_to_tree(edit tree, file.name, file.contents) }
+  file_trees.save_tree_with(destination, tree_options, (edit tree) => {
+    add_note(edit tree, "", exported)
   })
 }
 
-spec fn was_written(name: Str, contents: [u8]) -> Bool {
-  add_to_tree(name: name, contents: contents) returned _
+// Works as `save` does, but reads and exports one message at a time.
+fn save_mailbox(file: Path?, destination: Path) -> Catalog {
+  claim never uses files except [files.read, file_trees.save_tree_with, add_to_tree]
+  claim before file_trees.save_tree_with(to, _, _) { to.display() == destination.display() }
+  claim file_trees.save_tree_with.calls.size <= 1
+  claim if succeeds { file_trees.save_tree_with returned _ }
+
+  var input = io.reader_or_stdin(file), listed = Catalog.new()
+  var messages = mbox.Reader.open(() => input.next())
+  file_trees.save_tree_with(destination, tree_options, (edit tree) => {
+    while messages.next(() => input.next()) is some(source) {
+      add_message(edit tree, edit listed, source)
+    }
+
+    add_to_tree(edit tree, "", index.name, index.write(listed))
+    add_to_tree(edit tree, "", folder.report_name, report.write_for_mailbox(listed))
+  })
+
+  listed
 }
 
-fn add_to_tree(edit tree: file_trees.TreeWriter, name: Str, contents: [u8]) {
-  claim if succeeds { file_trees.TreeWriter.add_file(name: name) returned _ }
-
-  tree.add_file(name, add => add(contents))
+fn add_message(edit tree: file_trees.TreeWriter, edit listed: Catalog, source: [u8]) {
+  mail = parse_alone(source) else return add_to_tree(edit tree, "", listed.add_unreadable(), source)
+  exported = note.from_message(mail)
+  add_note(edit tree, listed.add_note(mail, exported), exported)
 }
 
-fn run(options: Options) {
+// Returns none for a message that `read_message` would refuse.
+fn parse_alone(source: [u8]) -> message.Message? {
+  if mbox.has_several(source) { return none }
+  message.parse(source) catch _ { none }
+}
+
+fn add_note(edit tree: file_trees.TreeWriter, within: Str, exported: Note) {
+  add_to_tree(edit tree, within, folder.page_name, exported.page)
+  add_to_tree(edit tree, within, folder.report_name, exported.report)
+  for file in exported.links.folder.files {
+    add_to_tree(edit tree, within, file.name, file.contents)
+  }
+}
+
+spec fn was_note_written(within: Str, exported: Note) -> Bool {
+  was_written(within, folder.page_name, exported.page)
+    and was_written(within, folder.report_name, exported.report)
+    and every file in exported.links.folder.files { was_written(within, file.name, file.contents) }
+}
+
+spec fn was_written(within: Str, name: Str, contents: [u8]) -> Bool {
+  add_to_tree(within: within, name: name, contents: contents) returned _
+}
+
+// `within` is a folder in the tree, or is empty for the tree's top.
+fn add_to_tree(edit tree: file_trees.TreeWriter, within: Str, name: Str, contents: [u8]) {
+  claim if succeeds {
+    any file_trees.TreeWriter.add_file(_, path) returned _ {
+      path.bytes == if within == "" { name.bytes } else { within.bytes + ['/'] + name.bytes }
+    }
+  }
+
+  tree.add_file(if within.is_empty() { name } else { "{within}/{name}" }, add => add(contents))
+}
+
+fn export_message(options: Options) {
   // Unless it says that reading or writing failed, it has saved the note for the message that it
   // read, where it was asked to.
   claim if not fails Failure.read_failed(_) | Failure.write_failed(_) { save returned _ }
@@ -96,20 +147,48 @@ fn run(options: Options) {
     fail Failure.write_failed("can't save the note: {e.detail()}")
   }
 
-  io.write_stdout(exported.report) catch e {
-    fail Failure.write_failed("the note is saved, but its report can't be printed: {e}")
-  }
-
-  if options.open {
-    page: Path = "{options.folder.path()}/{folder.page_name}"
-    browser.open(page) catch e {
-      fail Failure.open_failed("the note is saved, but can't be opened: {e}")
-    }
-  }
-
+  show(options, "the note", exported.report, folder.page_name)
   if exported.is_damaged {
     fail Failure.damaged("the note is saved, but the message is damaged")
   }
+}
+
+fn export_mailbox(options: Options) {
+  // Unless it says that reading or writing failed, it has saved the mailbox where it was asked to.
+  claim if not fails Failure.read_failed(_) | Failure.write_failed(_) { save_mailbox returned _ }
+  claim before save_mailbox(_, destination) {
+    destination.display() == options.folder.path().display()
+  }
+
+  listed = save_mailbox(options.message.path(), options.folder.path()) catch e {
+    match e {
+      error.Error(cause) => fail Failure.write_failed("can't save the mailbox: {cause.detail()}")
+      io.Error(_) | mbox.NotMailbox(_) => fail Failure.read_failed("can't read the mailbox: {e}")
+    }
+  }
+
+  show(options, "the mailbox", report.write_for_mailbox(listed), index.name)
+  if not listed.unreadable.is_empty() or listed.notes.any(entry => entry.is_damaged) {
+    fail Failure.damaged("the mailbox is saved, but a message is damaged or can't be read")
+  }
+}
+
+// Prints the report on what was `saved`, and opens its page if the user asked for that.
+fn show(options: Options, saved: Str, report_text: Str, page_name: Str) {
+  io.write_stdout(report_text) catch e {
+    fail Failure.write_failed("{saved} is saved, but its report can't be printed: {e}")
+  }
+
+  if options.open {
+    page: Path = "{options.folder.path()}/{page_name}"
+    browser.open(page) catch e {
+      fail Failure.open_failed("{saved} is saved, but can't be opened: {e}")
+    }
+  }
+}
+
+fn run(options: Options) {
+  if options.mailbox { export_mailbox(options) } else { export_message(options) }
 }
 
 // Prints the message on standard error, with any control characters escaped, and returns the code.

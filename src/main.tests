@@ -359,3 +359,197 @@ test "a reference doesn't match an ID that has a word before its brackets" with 
       }
   })
 }
+
+// Returns a message of the ticket's, given its Date, its Subject and the rest.
+fn from_shop(date: Str, subject: Str, rest: Str) -> Text {
+  "From: Shop <shop@example.com>\nTo: ann@example.com\nDate: {date}\nSubject: {subject}\n{rest}"
+}
+
+const monday = "Mon, 4 Jan 2027 10:00:00 +0000"
+const tuesday = "Tue, 5 Jan 2027 08:00:00 +0000"
+
+// This lacks its closing boundary.
+fn with_logo(markup: Str) -> Text {
+  logo = "Content-Type: image/png; name=logo.png\nContent-ID: <logo>\n{pixel}"
+  "Content-Type: multipart/related; boundary=b\n\n--b\n{html(markup)}\n--b\n{logo}\n"
+}
+
+const web_images = `<img src="https://shop.example/a.gif"><img src="https://shop.example/b.gif">`
+
+const receipt_and_soup = mailbox_of([
+  from_shop(monday, "Your receipt", with_logo(`<img src="cid:logo">` + web_images) + "--b--\n"),
+  from_shop(tuesday, "Leek soup", html("<p>Two leeks.</p><img src=\"cid:logo\">\n"))
+    .replace("Shop <shop@", "Bob <bob@"),
+])
+
+fn export_mbox(contents: Str) -> CommandResult {
+  write_file("mail.mbox", contents)
+  run_command("--mailbox mail.mbox notes")
+}
+
+// Returns the files in a folder and below it, by their paths from there.
+fn files_in(top: Str) -> Map<Text, List<u8>> {
+  var files = Map<Text, List<u8>>()
+  for path, contents in files_on_disk() {
+    if path.strip_prefix("{top}/") is some(name) { files[name] = contents }
+  }
+
+  files
+}
+
+test "a mailbox becomes notes that don't share their pictures, and only once" with scenarios {
+  summary = """
+    Saved 2 notes from 2 messages.
+
+    Notes with missing images:
+      2027-01-05 Leek soup
+
+    Notes with images that weren't fetched: 1
+
+    """
+
+  with_tool(() => {
+    expect export_mbox(receipt_and_soup) == CommandResult { stdout: summary }
+    expect read_file("notes/report.txt") == summary
+    expect files_in("notes/2027-01-04 Your receipt").has("logo.png")
+    expect files_in("notes/2027-01-05 Leek soup").keys().sorted()
+      == ["missing-1.svg", "note.html", "report.txt"]
+
+    before = files_on_disk()
+    expect export_mbox(receipt_and_soup) == CommandResult {
+      exit_code: 3,
+      stderr: "mailnote: can't save the mailbox: \"notes\": it already exists\n",
+    }
+
+    expect files_on_disk() == before
+
+    refused = run_command("mail.mbox note")
+    expect refused.exit_code == 2 and refused.stdout == "" and refused.stderr.contains("--mailbox")
+  })
+}
+
+test "a mailbox's folders are named by day and subject" with scenarios {
+  gone = html("<img src=\"cid:gone\">\n")
+  long = "x".repeat(108)
+  contents = mailbox_of([
+    from_shop(monday, "Order 1.5", gone),
+    from_shop("Mon, 4 Jan 2027 23:30:00 -0800", "ORDER 1.5", gone),
+    from_shop(monday, "Order 1.5-2", gone),
+    from_shop("Tue, 5 Jan 2027 00:10:00 +0900", "Order 1.5", gone),
+    from_shop(monday, "Re: ../a/b?", gone),
+    from_shop(monday, "=?utf-8?Q?Cr=C3=A8me?=  and\n\tmore...", gone),
+    from_shop(monday, "{long}. and more", gone),
+    "From: Shop <shop@example.com>\nTo: ann@example.com\n{gone}",
+    from_shop("soon", "", gone),
+  ])
+
+  with_tool(() => {
+    expect export_mbox(contents) == CommandResult {
+      stdout: """
+        Saved 9 notes from 9 messages.
+
+        Notes with missing images:
+          2027-01-04 Order 1.5
+          2027-01-04 ORDER 1.5-2
+          2027-01-04 Order 1.5-2-2
+          2027-01-05 Order 1.5
+          2027-01-04 Re_ .._a_b_
+          2027-01-04 Crème and more
+          2027-01-04 {long}
+          undated no subject
+          undated no subject-2
+
+        """,
+    }
+  })
+}
+
+test "an unreadable message is kept whole, and a damaged one is exported" with scenarios {
+  cut_short =
+    from_shop(monday, "Your receipt", with_logo(`<img src="cid:logo"><img src="cid:gone">`))
+  with_tool(() => {
+    expect export_mbox(mailbox_of(["just words\n", cut_short])) == CommandResult {
+      exit_code: 1,
+      stdout: """
+        Saved 1 note from 2 messages.
+
+        Messages that can't be read, kept as they came:
+          unreadable-1.eml
+
+        Damaged notes:
+          2027-01-04 Your receipt
+
+        Notes with missing images:
+          2027-01-04 Your receipt
+
+        """,
+      stderr: "mailnote: the mailbox is saved, but a message is damaged or can't be read\n",
+    }
+
+    expect read_file("notes/unreadable-1.eml") == "just words\n"
+  })
+}
+
+test "Thunderbird's mailbox is read from standard input, with its deleted duplicates"
+    with scenarios {
+  text = "Hello\n\nFrom here on\n\n>From bob@example.com Mon Jan  4 09:00:00 2027\n"
+    + "Subject: not a message\n"
+  deleted = "X-Mozilla-Status: 0009\n" + html("<img src=\"data:image/png;base64,@\">\n")
+  input = mailbox_of([
+    from_shop(monday, "First", "Content-Length: 342\n\n{text}"),
+    from_shop(tuesday, "Second", deleted),
+    from_shop(tuesday, "Second", deleted),
+  ])
+    .replace(from_line, "From - Mon Jan 04 10:00:00 2027\n")
+    .replace("\n", "\r\n")
+
+  with_tool(() => {
+    expect run_command("--mailbox - notes", input) == CommandResult {
+      stdout: """
+        Saved 3 notes from 3 messages.
+
+        Notes with missing images:
+          2027-01-05 Second
+          2027-01-05 Second-2
+
+        """,
+    }
+
+    expect body_of("notes/2027-01-04 First") is some(body)
+      and body.replace("&#13;\n", "\n").ends_with(">{text.replace(">", "")}</div>")
+  })
+}
+
+test "an empty file is a mailbox of no messages" with scenarios {
+  with_tool(() => {
+    expect export_mbox("") == CommandResult { stdout: "Saved 0 notes from 0 messages.\n" }
+    expect files_in("notes").keys().sorted() == ["index.html", "report.txt"]
+  })
+}
+
+test "a file that's missing or isn't a mailbox leaves no folder" with scenarios {
+  with_tool(() => {
+    expect export_mbox(from_shop(monday, "Your receipt", html("<p>Thanks.</p>\n")))
+      == CommandResult {
+        exit_code: 2,
+        stderr: "mailnote: can't read the mailbox: "
+          + "it isn't an mbox file, since it doesn't begin with a From line\n",
+      }
+
+    expect run_command("--mailbox lost.mbox notes") == CommandResult {
+      exit_code: 2,
+      stderr: "mailnote: can't read the mailbox: \"lost.mbox\": no such file or folder\n",
+    }
+
+    expect files_in("notes").is_empty()
+  })
+}
+
+test "--open shows a mailbox's index, and says so if it can't" with scenarios {
+  (code, exit_code) = each((0, 0), (3, 4))
+  with_tool(() => {
+    Exec.register("xdg-open", Script { code })
+    expect run_command("--mailbox --open - notes", input: receipt_and_soup).exit_code == exit_code
+    expect Exec.calls is [["xdg-open", path]] and path.ends_with("/notes/index.html")
+  })
+}

@@ -32,6 +32,15 @@ pub fn read_single<E>(source: fn() -> List<u8>? fails E) -> List<u8> {
   entry
 }
 
+// Whether `read_single` would refuse this file.
+pub fn has_several(file: [u8]) -> Bool {
+  if not file.starts_with("From ") { return false }
+
+  var chunk: List<u8>? = copy file
+  _ = read_single(() => chunk.take()) catch _ { return true }
+  false
+}
+
 pub type Reader { unread: List<u8> = [], has_all: Bool = false }
 
 // Fails unless the file is empty or begins with a From line.
