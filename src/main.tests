@@ -1,6 +1,7 @@
 // These tests run the real main on a simulated machine.
 import codec
 import exec { Script }
+import extra/mbox as library
 import server/scenarios {
   CommandResult, check_all_or_nothing, check_concurrent, main_host, read_file, run_command,
   write_file,
@@ -551,5 +552,76 @@ test "--open shows a mailbox's index, and says so if it can't" with scenarios {
     Exec.register("xdg-open", Script { code })
     expect run_command("--mailbox --open - notes", input: receipt_and_soup).exit_code == exit_code
     expect Exec.calls is [["xdg-open", path]] and path.ends_with("/notes/index.html")
+  })
+}
+
+table Mail  | source: Text {
+  receipt   | "Subject: Soup\n" + multipart("related", [html("<img src=cid:a>"), png("a", "a", "A")])
+  namesake  | "Subject: SOUP\n" + multipart("related", [html("<img src=cid:a>"), png("a", "a", "B")])
+  borrower  | "Subject: Soup\n" + html("<img src=cid:a><img src='../undated Soup/a.png'>\n")
+  climber   | "Subject: /../../index.html\nDate: 4 Jan 2027 10:00 +0000\n" + png("a", "..", "C") + "\n"
+  quoting   | "A: b\n\n{from_line}>From Ann\n\n"
+  cut_short | "Content-Type: multipart/mixed; boundary=b\n\n--b\n\nSoup\n"
+  costly    | "A: {"b".repeat(20_000)}\n\n{"begin 6\n".repeat(200)}"
+  nested    | mailbox_of(["A: b\n", "C: d\n"])
+  words     | "just words\n>From Ann\n"
+  empty     | ""
+}
+
+type Mails = List<Mail> where it.size <= 5
+
+test "each message is saved once, just as it would be alone, and nothing else is" (mails: Mails)
+    with scenarios {
+  var contents = List<u8>()
+  for mail in mails {
+    library.write(library.Message { bytes: mail.source.bytes }, edit contents)
+  }
+
+  with_tool(() => {
+    outside = files_on_disk().size
+    outcome = run_command("--mailbox - notes", input: contents)
+    var left = files_in("notes"), exit_code: u8 = 0
+    expect files_on_disk().size == outside + left.size
+    expect left.swap_remove("report.txt") == outcome.stdout.bytes
+    links = (left.swap_remove("index.html") else panic("no index")).utf8_lossy()
+
+    for at, mail in mails {
+      alone = run_command("- alone-{at}", input: mail.source)
+      if alone.exit_code != 0 { exit_code = 1 }
+      if alone.exit_code == 2 {
+        name = "unreadable-{at + 1}.eml"
+        expect left.swap_remove(name) == mail.source.bytes
+        expect outcome.stdout.count("\n  {name}\n") == 1
+        expect links.count("href=\"./{name}\"") == 1
+        continue
+      }
+
+      // Any folder that's left and has these files will do, since duplicates are alike.
+      files = files_in("alone-{at}")
+      place = left.keys()
+          .map(path => copy path.cut('/').0)
+          .first_where(name => files_in("notes/{name}") == files)
+        else panic("no such note")
+      left.retain((path, _) => not path.starts_with("{place}/"))
+      expect links.count("href=\"./{place.percent_encode()}/note.html\"") == 1
+    }
+
+    expect left.is_empty() and links.count("href=") == mails.size
+    expect outcome.exit_code == exit_code
+  })
+}
+
+test "whatever fails, there's a whole mailbox or none" with scenarios {
+  with_tool(() => {
+    write_file("mail.mbox", receipt_and_soup)
+    check_all_or_nothing("--mailbox mail.mbox notes")
+  })
+}
+
+test "two mailboxes that are exported to one folder don't mix" with scenarios {
+  with_tool(() => {
+    write_file("soup.mbox", mailbox_of([html("Soup\n")]))
+    write_file("tea.mbox", mailbox_of(["Subject: Tea\n"]))
+    check_concurrent("--mailbox soup.mbox out", "--mailbox tea.mbox out", busy: ["it's busy"])
   })
 }
