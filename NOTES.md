@@ -54,6 +54,10 @@
 - Links to the web that I click are kept. A link to a missing `cid:` part goes to a placeholder.
 - A `<link>` loses its `imagesrcset`, and any address that may lead out of the folder. The report
   doesn't list those. An icon is a picture, so it gets a placeholder instead.
+- CSS that isn't given a file or a placeholder, such as a font's, gets a `#` before any address that
+  may name a local file outside the folder. So does an `image-set` that has anything but addresses,
+  types and resolutions, such as a `var()`. An SVG `<use>`, paint, filter, clip, marker or animation
+  loses such an address. The report doesn't list any of those.
 - A missing background's placeholder is transparent. In a `srcset`, a placeholder is left out if the
   picture has another address, but the report still lists it.
 - A part is an image if its type or its name says so. PNG, JPEG, GIF, WebP and SVG are also known by

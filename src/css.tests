@@ -63,3 +63,37 @@ test "any CSS is scanned to its end, and changes only where it's asked to" (piec
     Target { name: "missed" }
   }) == replaced
 }
+
+test "an address that may name a file outside the folder is disabled" {
+  address = each("../a", "b/%2E./../a", `\2e\2e/a`, "/a", "FILE:///a", "c:/a", `\0 ab:/../../a`)
+  (before, after) = each(("url(", ")"), (`U\52L( "`, `")`), ("/* 'x-url('", ""))
+  expect confine(before + address + after) == "{before}#{address}{after}"
+}
+
+test "an image-set is disabled if it may get such an address" {
+  rest = each(
+    `"a" 1x, "../b" 2x)`,
+    "var(--a))",
+    `"a" 1x /* ) */, "../b")`,
+    `"a" type(/*) ) */"image/png"), var(--b))`,
+    `url("a)") 1x, "../b")`,
+  )
+
+  expect confine("-webkit-image-set({rest}") == "-webkit-image-set(#{rest}"
+}
+
+test "other CSS isn't disabled" {
+  css = each(
+    "background: url(a..b%20c.png), url( '#a:b' ), url()",
+    "@import url(https://example.com/../a); src: url(data:font/woff;base64,AA//)",
+    `mask: image-set("a" type("image/png") 1.5x, url( b ) 2x); content: "../a"`,
+  )
+
+  expect confine(css) == css
+}
+
+test "whatever comes before it, an outside address is disabled" (pieces: List<Piece>) {
+  before = pieces.map(piece => piece.text).join("") + " "
+  expect confine("{before}url(../a)").ends_with("url(#../a)")
+  expect confine("{before}image-set('../a')").ends_with("image-set(#'../a')")
+}

@@ -144,6 +144,30 @@ test "however an image is asked for, it names its file or a placeholder that's l
   expect exported.report.contains("missing-1.svg stands for \"{address}\"") == (name != "a.png")
 }
 
+// Ways to ask for an image that aren't found as references.
+const hidden_image_markup: List<Text> = [
+  "<p style=\"--a: 'ADDRESS'; background: image-set(var(--a))\">",
+  "<p style='background: var(--a, @b) url(ADDRESS)'>",
+  "<style>p \{ --a: <!--url(/*); background: url(ADDRESS) }</style>",
+  "<svg><style>g \{ mask: var(--a, @b) url(ADDRESS) }</style></svg>",
+  "<svg><image><set attributeName=href to=ADDRESS /></image></svg>",
+  "<svg><image><animate attributeName=href values='a.png; ADDRESS' /></image></svg>",
+  "<svg><g><animate attributeName=mask from='url(ADDRESS)' /></g></svg>",
+  "<svg><use href=ADDRESS#a /></svg>",
+  "<svg><rect fill='url(ADDRESS#a)' /></svg>",
+]
+
+test "however an image is asked for, it can't be another note's" {
+  address = each("../undated%20Soup/a.png", "/notes/undated%20Soup/a.png", "file:../Soup/a.png")
+  page = export([html(each(image_markup + hidden_image_markup).replace("ADDRESS", address))]).page
+  expect page.contains("image-set(#") or not page.replace("url(#{address})", "").contains(address)
+}
+
+test "SVG's harmless paints and animations stay as they are" {
+  source = `<svg><use href="#:a:" fill="url(#b) red"/><set to="rgb(0 0 0 / 50%)" values="0;1.5"/>`
+  expect export([html(source)]).body() == source + "</svg>"
+}
+
 test "a drawing that's sent with no type or name is saved so that a browser shows it" {
   drawing = "Content-ID: <a>\nContent-Type: application/octet-stream\n\n<svg/>"
   exported = export([html("<img src=cid:a>"), drawing])

@@ -154,7 +154,7 @@ fn rewrite_tag(take tag: html.Tag, relink: fn(Reference) -> Target?) -> html.Tag
   for edit attribute in tag.attributes {
     // SVG has attributes for CSS properties, and these two take images.
     if attribute.0 is "style" | "mask" | "cursor" {
-      attribute.1 = css.rewrite(attribute.1, relink)
+      attribute.1 = rewrite_css(attribute.1, relink)
     } else if attribute.0 == "srcset" {
       attribute.1 = srcset.rewrite(attribute.1, has_fallback, relink)
     } else if purpose_of(tag.name, attribute.0) is some(usual) {
@@ -174,12 +174,31 @@ fn rewrite_tag(take tag: html.Tag, relink: fn(Reference) -> Target?) -> html.Tag
     })
   }
 
+  tag.attributes.retain(((attribute, value)) => not may_draw_outside_file(name, attribute, value))
   tag
 }
 
+// Whether this is one of SVG's other ways to draw a file, and may name one outside the folder.
+fn may_draw_outside_file(tag: Str, attribute: Str, value: Str) -> Bool {
+  match attribute {
+    "href" | "xlink:href" => tag == "use" and Reference.new(value, :link).may_name_outside_file()
+    "fill" | "stroke" | "filter" | "clip-path" | "marker-start" | "marker-mid" | "marker-end" =>
+      css.confine(value) != value
+
+    // An animation can give these values to an address, or to a CSS property.
+    "from" | "to" | "by" | "values" if tag is "set" | "animate" => css.confine(value) != value
+      or value.split(';').any(step => Reference.new(step, :link).may_name_outside_file())
+    else => false
+  }
+}
+
 fn rewrite_sheet(written: Str, is_in_svg: Bool, relink: fn(Reference) -> Target?) -> Text {
-  if is_in_svg { return escaped(css.rewrite(read_svg_text(written), relink)) }
-  stray_tags.escape_in_css(css.rewrite(scan.normalize_text(written), relink))
+  if is_in_svg { return escaped(rewrite_css(read_svg_text(written), relink)) }
+  stray_tags.escape_in_css(rewrite_css(scan.normalize_text(written), relink))
+}
+
+fn rewrite_css(source: Str, relink: fn(Reference) -> Target?) -> Text {
+  css.confine(css.rewrite(source, relink))
 }
 
 // In SVG, even a style sheet is ordinary text, with character references and CDATA sections.

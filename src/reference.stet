@@ -25,6 +25,19 @@ pub fn Reference.stays_in_folder(self) -> Bool {
     and not path.split('/').any(step => step.starts_with(".."))
 }
 
+const scheme_bytes = ascii_set_where(c => c.is_letter() or c.is_digit() or c is '+' | '-' | '.')
+
+// Whether the address may name a local file outside the note's folder, such as another note's
+// picture. The content policy stops a browser from loading the web's, but not those.
+pub fn Reference.may_name_outside_file(self) -> Bool {
+  scheme = @address.bytes[..@address.bytes.skip(0, scheme_bytes)]
+  has_other_scheme = @address.get(scheme.size) == ':'
+    and scheme.size > 1  // One letter is a drive.
+    and scheme[0].is_letter()
+    and not scheme.equals_no_case_ascii("file")
+  not (has_other_scheme or @address.starts_with("#") or @stays_in_folder())
+}
+
 // The file beside the note that a reference has to name.
 pub data Target { name: Text, is_placeholder: Bool = false }
 
