@@ -22,15 +22,30 @@ const head: Html = """
 
   """
 
+// Whether `page` has the row of each note, and the item of each unreadable message.
+pub spec fn links_all(page: [u8], listed: Catalog) -> Bool {
+  (every entry in listed.notes { page.contains(row(entry).text()) })
+    and every file in listed.unreadable { page.contains(item(file).text()) }
+}
+
 pub fn write(listed: Catalog) -> Text {
+  claim links_all(result, listed)
+
   var page = copy head.text()
-  for entry in newest_first(listed.notes) { page.add(row(entry).text()) }
+  add_each(edit page, newest_first(listed.notes).map(entry => row(entry)))
   page.add("</table>\n")
   if listed.unreadable.is_empty() { return page }
 
   page.add("<h2>Messages that can't be read, kept as they came</h2>\n<ul>\n")
-  for file in listed.unreadable { page.add(item(file).text()) }
+  add_each(edit page, listed.unreadable.map(file => item(file)))
   page + "</ul>\n"
+}
+
+fn add_each(edit page: Text, pieces: [Html]) {
+  claim page.starts_with(old page)
+  claim every piece in pieces { page.contains(piece.text()) }
+
+  for piece in pieces { page.add(piece.text()) }
 }
 
 // Undated notes come last, and ties stay in their order.

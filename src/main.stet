@@ -65,6 +65,10 @@ fn save(exported: Note, destination: Path) {
 
 // Works as `save` does, but reads and exports one message at a time.
 fn save_mailbox(file: Path?, destination: Path) -> Catalog {
+  claim if succeeds { add_mailbox.calls.size == 1 }
+  claim if succeeds { last add_mailbox returned added and identical(added, result) }
+
+  // It's all written as one tree, in the right place.
   claim never uses files except [files.read, file_trees.save_tree_with, add_to_tree]
   claim before file_trees.save_tree_with(to, _, _) { to.display() == destination.display() }
   claim file_trees.save_tree_with.calls.size <= 1
@@ -73,18 +77,77 @@ fn save_mailbox(file: Path?, destination: Path) -> Catalog {
   var input = io.reader_or_stdin(file), listed = Catalog.new()
   var messages = mbox.Reader.open(() => input.next())
   file_trees.save_tree_with(destination, tree_options, (edit tree) => {
-    while messages.next(() => input.next()) is some(source) {
-      add_message(edit tree, edit listed, source)
-    }
-
-    add_to_tree(edit tree, "", index.name, index.write(listed))
-    add_to_tree(edit tree, "", folder.report_name, report.write_for_mailbox(listed))
+    listed = add_mailbox(edit tree, edit messages, edit input)
   })
 
   listed
 }
 
+fn add_mailbox(
+  edit tree: file_trees.TreeWriter,
+  edit messages: mbox.Reader,
+  edit input: io.Reader,
+) -> Catalog {
+  // Each message that's read is added once, and then the index and the report on them all.
+  claim if succeeds { result.message_count() == add_message.calls.size }
+  claim if succeeds { next_message.calls.size == add_message.calls.size + 1 }
+  claim if succeeds { last next_message returned none }
+  claim before add_message(_, _, source) {
+    last next_message returned some(latest) and latest == source
+  }
+
+  claim if succeeds {
+    any add_to_tree(_, within, name, page) returned _ {
+      within == "" and name == index.name and index.links_all(page, result)
+    }
+  }
+
+  claim if succeeds {
+    any add_to_tree(_, within, name, summary) returned _ {
+      within == "" and name == folder.report_name and report.lists_problems(summary, result)
+    }
+  }
+
+  var listed = Catalog.new()
+  while next_message(edit messages, edit input) is some(source) {
+    invariant listed.message_count() == add_message.calls.size
+
+    add_message(edit tree, edit listed, source)
+  }
+
+  add_to_tree(edit tree, "", index.name, index.write(listed))
+  add_to_tree(edit tree, "", folder.report_name, report.write_for_mailbox(listed))
+  listed
+}
+
+fn next_message(edit messages: mbox.Reader, edit input: io.Reader) -> List<u8>? {
+  messages.next(() => input.next())
+}
+
 fn add_message(edit tree: file_trees.TreeWriter, edit listed: Catalog, source: [u8]) {
+  // The catalog gains one entry. Under its name is the whole message, or the note that was made
+  // from this message alone, and nothing else is written.
+  claim listed.notes.starts_with(old listed.notes)
+  claim listed.unreadable.starts_with(old listed.unreadable)
+  claim listed.message_count() == (old listed).message_count() + 1
+  claim before parse_alone(parsed) { parsed == source }
+  claim before note.from_message(given) {
+    last parse_alone returned some(parsed) and identical(given, parsed)
+  }
+
+  claim if succeeds {
+    if listed.notes.size > old listed.notes.size {
+      any note.from_message(_) returned made {
+        was_note_written(listed.notes[listed.notes.size - 1].folder, made)
+          and add_to_tree.calls.size == made.links.folder.files.size + 2
+      }
+    } else {
+      parse_alone returned none
+        and was_written("", listed.unreadable[listed.unreadable.size - 1], source)
+        and add_to_tree.calls.size == 1
+    }
+  }
+
   mail = parse_alone(source) else return add_to_tree(edit tree, "", listed.add_unreadable(), source)
   exported = note.from_message(mail)
   add_note(edit tree, listed.add_note(mail, exported), exported)
@@ -97,6 +160,11 @@ fn parse_alone(source: [u8]) -> message.Message? {
 }
 
 fn add_note(edit tree: file_trees.TreeWriter, within: Str, exported: Note) {
+  claim if succeeds { was_note_written(within, exported) }
+  claim if succeeds {
+    add_to_tree.calls.size == exported.links.folder.files.size + 2
+  }
+
   add_to_tree(edit tree, within, folder.page_name, exported.page)
   add_to_tree(edit tree, within, folder.report_name, exported.report)
   for file in exported.links.folder.files {
