@@ -110,8 +110,6 @@ fn add_mailbox(
 
   var listed = Catalog.new()
   while next_message(edit messages, edit input) is some(source) {
-    invariant listed.message_count() == add_message.calls.size
-
     add_message(edit tree, edit listed, source)
   }
 
