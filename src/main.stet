@@ -254,6 +254,10 @@ fn show(options: Options, saved: Str, report_text: Str, page_name: Str) {
 }
 
 fn run(options: Options) {
+  claim if not fails Failure.read_failed(_) | Failure.write_failed(_) {
+    if options.mailbox { save_mailbox returned _ } else { save returned _ }
+  }
+
   if options.mailbox { export_mailbox(options) } else { export_message(options) }
 }
 
