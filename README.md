@@ -1,7 +1,8 @@
 # mailnote
 
-Exports an HTML mail message as a local note that displays offline. It saves each inline image
-beside the note, points the `cid:` references at those files, and reports what's missing.
+Exports an HTML mail message, or a whole mailbox, as local notes that display offline. It saves each
+inline image beside its note, points the `cid:` references at those files, and reports what's
+missing.
 
     stet build -o tmp/mailnote
     tmp/mailnote examples/soup.eml tmp/soup
@@ -20,19 +21,31 @@ That prints this report:
       basil.png
 
 The folder then holds `note.html`, `report.txt`, the images, the placeholders and any other
-attachments. The attachments are linked from the end of the note.
+attachments. The note begins with the message's subject, sender, recipients and date, and ends with
+links to the attachments.
 
 The command is `mailnote [--open] MESSAGE FOLDER`. MESSAGE is a file with one message, or `-` for
 standard input. FOLDER has to be new or empty, and its parent has to exist. `--open` shows the
 note in your browser, by `xdg-open`, or `open` on a Mac.
 
+For a whole mailbox, run `mailnote [--open] --mailbox MAILBOX FOLDER`. MAILBOX is an mbox file, as
+Thunderbird or Gmail writes, or `-`. FOLDER then holds:
+
+- a folder for each message, such as `2027-01-04 Your receipt`, with what exporting it alone gives
+- `unreadable-N.eml`, if the Nth message would be refused alone
+- `index.html`, which links to all of those, newest first, and which `--open` shows
+- `report.txt`, which is printed too, and lists what's unreadable, damaged or missing an image
+
+Messages are exported one at a time. That takes a few times the largest one's size in memory, and
+about 500 bytes for each of the others: 13 MB for a mailbox of 3.8 GB and 3,000 messages.
+
 | Exit code | Meaning |
 |-|-|
-| 0 | The note is saved. The report may still list missing images. |
-| 1 | The note is saved, but the message is damaged. The report says how. |
-| 2 | The command line is wrong, or the message can't be read. Nothing is saved. |
-| 3 | The note can't be saved, or its report can't be printed. |
-| 4 | The note is saved, but `--open` failed. |
+| 0 | It's saved. The report may still list missing images. |
+| 1 | It's saved, but a message is damaged, or one in the mailbox can't be read. The report says more. |
+| 2 | The command line is wrong, the file can't be read, or it's a mailbox of several messages and `--mailbox` wasn't given. Nothing is saved. |
+| 3 | It can't be saved, or its report can't be printed. |
+| 4 | It's saved, but `--open` failed. |
 
 Text in a character set that isn't known is reported as damage, unless it's valid UTF-8 or its HTML
 names one that is. Text that names no character set, or only US-ASCII, is guessed to be UTF-8 or
@@ -67,6 +80,16 @@ These hold for each part and each reference that's found. Finding them is only t
 - Apart from starting the browser, the command changes the disk only by having that library save
   FOLDER, and never asks it to replace what's there.
 
+These hold for each message that's found in a mailbox, if the export succeeds. Finding them is only
+tested.
+
+- Each is handed to `add_to_tree` once: either whole, or as the files of the note that was made from
+  it alone, under that note's folder. Which messages count as unreadable is only tested.
+- No note's folder has a name with a slash or a control character, or that starts with a dot. No
+  two notes have the same folder.
+- The index has a row for each note and an item for each unreadable message, and the report lists
+  each unreadable message. That a row or an item is a link to the right file is only tested.
+
 ## What's only tested
 
 - Finding and decoding the message's text, its parts and their Content-ID fields, however they're
@@ -77,6 +100,13 @@ These hold for each part and each reference that's found. Finding them is only t
 - That every start tag that a browser could find in the note has been rewritten, however it reads
   the markup around it. Crafted CSS or an SVG animation can still hide a reference, and only the
   content policy keeps that one from being fetched from the web.
+- That a hidden reference can't name a local file outside the note's folder, such as another note's
+  picture.
+- That the subject, sender, recipients and date come first in the note, and are never markup. A
+  sender's style sheet can still hide or cover them.
+- Splitting a mailbox, and that each folder holds what exporting its message alone gives.
+- The days and subjects in folders' names, the order and the marks in the index, and the rest of a
+  mailbox's report. Memory was measured by hand.
 - That the content policy comes before anything of the sender's that could load or run, allows
   local pictures, and allows no scripts or forms. The tests read it by the standard's rules.
 - That no `<link>` keeps an address outside the note's folder.
