@@ -192,18 +192,6 @@ fn add_to_tree(edit tree: file_trees.TreeWriter, within: Str, name: Str, content
 }
 
 fn export_message(options: Options) {
-  // Unless it says that reading or writing failed, it has saved the note for the message that it
-  // read, where it was asked to.
-  claim if not fails Failure.read_failed(_) | Failure.write_failed(_) { save returned _ }
-  claim before save(saved, destination) {
-    destination.display() == options.folder.path().display()
-      and any read_message(_) returned read_mail {
-        any note.from_message(source) returned made {
-          source == read_mail and identical(saved, made)
-        }
-      }
-  }
-
   mail = read_message(options.message.path()) catch e {
     fail Failure.read_failed("can't read the message: {e}")
   }
@@ -220,12 +208,6 @@ fn export_message(options: Options) {
 }
 
 fn export_mailbox(options: Options) {
-  // Unless it says that reading or writing failed, it has saved the mailbox where it was asked to.
-  claim if not fails Failure.read_failed(_) | Failure.write_failed(_) { save_mailbox returned _ }
-  claim before save_mailbox(_, destination) {
-    destination.display() == options.folder.path().display()
-  }
-
   listed = save_mailbox(options.message.path(), options.folder.path()) catch e {
     match e {
       error.Error(cause) => fail Failure.write_failed("can't save the mailbox: {cause.detail()}")
@@ -254,8 +236,23 @@ fn show(options: Options, saved: Str, report_text: Str, page_name: Str) {
 }
 
 fn run(options: Options) {
+  // Unless it says that reading or writing failed, it has saved the mailbox, or the note for the
+  // message that it read, where it was asked to.
   claim if not fails Failure.read_failed(_) | Failure.write_failed(_) {
     if options.mailbox { save_mailbox returned _ } else { save returned _ }
+  }
+
+  claim before save(saved, destination) {
+    destination.display() == options.folder.path().display()
+      and any read_message(_) returned read_mail {
+        any note.from_message(source) returned made {
+          source == read_mail and identical(saved, made)
+        }
+      }
+  }
+
+  claim before save_mailbox(_, destination) {
+    destination.display() == options.folder.path().display()
   }
 
   if options.mailbox { export_mailbox(options) } else { export_message(options) }
