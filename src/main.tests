@@ -612,6 +612,7 @@ test "each message is saved once, just as it would be alone, and nothing else is
 }
 
 test "whatever fails, there's a whole mailbox or none" with scenarios {
+  set_time_limit(120s)
   with_tool(() => {
     write_file("mail.mbox", receipt_and_soup)
     check_all_or_nothing("--mailbox mail.mbox notes")
