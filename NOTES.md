@@ -1,13 +1,11 @@
 # Notes
 
 ## Open questions
-- **Which lines are "like" the ticket's `From ` line?** Those with one sender and then only a date:
-  a weekday, month, day, time and year in any order, and maybe a zone. So "From 10:00 on 4 January
-  2027" and "From ann@example.com" are prose, and a file that begins with one isn't a mailbox. Some
-  versions of Thunderbird write just `From ` or `From -`, which counts if a header field follows.
-- **May the index shorten a sender or a subject?** It cuts each at 2,000 bytes, or else memory could
-  grow with the messages' total size. The note shows them whole.
-- **Does a count in the mailbox's report have commas?** It does, as in a note's: "2,000 notes".
+- **Is a message a copy if it has an earlier one's Message-ID, but says something else?** It isn't,
+  and gets its own note. Some senders reuse an ID, and a first delivery may be cut short, so
+  skipping it would lose mail, against rules 4 and 7. The cost is that a message also gets two notes
+  if a mailing list added a footer to one copy, or a filter changed its subject.
+- **Is `Message-ID: <>` empty?** It is, so such a message is never a copy.
 
 ## Rules that must always hold
 1. My note has no broken pictures. Every image reference in it names a file saved beside it, or a
@@ -21,9 +19,12 @@
 5. An export never overwrites my files, and never leaves half a note or half a mailbox.
 6. No `<link>` in my note names anything outside its folder, whatever its `rel`.
 7. Every message in my mailbox is saved exactly once, as a note that the index links to or as an
-   unreadable message that the report lists.
+   unreadable message that the report lists. A note stands for its message's copies too, but never
+   for a different message.
 8. A note never shows a picture from another message of the mailbox.
 9. No subject can hide a folder, put one outside FOLDER, or make two notes share one.
+10. A message that was delivered twice gets one note.
+11. Every copy that's skipped is in the report, with the note that stands for it.
 
 ## Other rules
 - Pictures on the web aren't fetched. Each gets a placeholder, and the report gives its address.
@@ -95,7 +96,18 @@
 - Encoded messages that are nested in each other may take their size in memory at each level.
 - In a mailbox, each message follows a `From ` line, whatever a Content-Length says. It loses that
   line, one empty line at its end, and one `>` from each line that begins `>From `, `>>From ` and so
-  on. Duplicates and messages that are flagged as deleted are exported too.
+  on. Messages that are flagged as deleted are exported too.
+- A `From ` line has one sender and then only a date: a weekday, month, day, time and year in any
+  order, and maybe a zone. So "From 10:00 on 4 January 2027" and "From ann@example.com" are prose,
+  and a file that begins with one isn't a mailbox. Some versions of Thunderbird write just `From `
+  or `From -`, which counts if a header field follows.
+- A mailbox's message is exported from its first copy. Later ones get no folder, name or row in the
+  index, but count as messages and have places. Skipping one isn't a failure.
+- Copies have the same Message-ID, Subject, From, To and Date, and the same text, files and damage
+  once they're decoded. Other header fields may differ, and so may the white space in those four.
+  So may CR LF for LF, and white space at the very end, in a text or a file that has no zero byte.
+- A Message-ID is its first such field, whole. It's case-sensitive, and space around it is ignored.
+  A message with none or an empty one is never a copy, and nor is one that can't be read.
 - Without `--mailbox`, a mailbox of two or more messages is refused. One message after a `From `
   line is exported as it's written, and keeps its `>`.
 - A message's folder holds exactly what exporting it alone gives. One that would be refused alone,
@@ -109,6 +121,9 @@
 - The index gives each note's day, sender and subject, and marks those that are damaged or have
   missing images. The newest day is first, undated notes are last, and ties keep mailbox order.
   Unreadable messages follow. It runs and fetches nothing, and works when FOLDER is moved.
-- A mailbox's report lists, in mailbox order, the unreadable messages, the damaged notes and those
-  with missing images, and counts the notes with images that weren't fetched. A note has missing
-  images if it has a placeholder for anything but an image from outside.
+- The index cuts a sender or a subject at 2,000 bytes, to bound memory. The note shows them whole.
+- A mailbox's report lists, in mailbox order, the unreadable messages, the damaged notes, those with
+  missing images and the skipped copies, and counts the notes with images that weren't fetched. A
+  note has missing images if it has a placeholder for anything but an image from outside.
+- The report gives a skipped copy's place and its note's folder. Its other sections and its last
+  count take each note once. A count has commas, as in "2,000 notes", but a place doesn't.
