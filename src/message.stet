@@ -9,6 +9,7 @@ pub data Message {
   sender: Text?,
   recipients: Text?,
   date: Text?,
+  id: List<u8>? = none,  // its Message-ID, unless that's empty
   bodies: List<Body> = [],
   parts: List<Part> = [],
   damage: List<Text> = [],  // what's wrong with its structure or its text
@@ -51,6 +52,7 @@ pub fn parse(source: [u8]) -> Message {
     sender: root.headers.get_text("from"),
     recipients: root.headers.get_text("to"),
     date: root.headers.get_text("date"),
+    id: id_in(root.headers),
   }
 
   label_pictures(edit root)
@@ -77,6 +79,14 @@ pub fn parse(source: [u8]) -> Message {
 
   for part in attachments { mail.add_images_within(part, 1) }
   mail
+}
+
+// `Headers.get` would convert the bytes, and could make two IDs alike.
+fn id_in(headers: mime.Headers) -> List<u8>? {
+  fields = headers.fields()
+  field = try fields.first_where(named => named.name.equals_no_case_ascii("message-id"))
+  id = field.unfolded_value()
+  if id is [] | ['<', '>'] { none } else { id }
 }
 
 // Gives an image's header to each picture that was sent with no name, and with no type or as plain
