@@ -2,6 +2,7 @@
 import time
 import unicode
 import zone
+import ./fingerprint { Fingerprint }
 import ./message { Message }
 import ./names { Names, is_safe }
 import ./note { Note }
@@ -19,10 +20,15 @@ pub data Entry {
   has_outside_images: Bool,
 }
 
-// Both lists are in mailbox order.
+// A copy that was skipped: its place in the mailbox, from 1, and the folder of its note.
+pub data Duplicate { place: Int, folder: Text }
+
+// The lists are in mailbox order.
 pub type Catalog {
   pub readonly notes: List<Entry> = [],
   pub readonly unreadable: List<Text> = [],  // the file that each such message is kept in
+  pub readonly duplicates: List<Duplicate> = [],
+  pub readonly originals: Map<Fingerprint, Size> = Map(),  // where each one's entry is in `notes`
   names: Names,
 }
   // No folder is hidden, outside the mailbox's own or shared by two notes.
@@ -32,10 +38,18 @@ pub type Catalog {
 
 pub fn Catalog.new() -> Catalog { Catalog { names: Names.new() } }
 
-pub fn Catalog.message_count(self) -> Int { @notes.size + @unreadable.size }
+pub fn Catalog.message_count(self) -> Int { @notes.size + @unreadable.size + @duplicates.size }
+
+// Adds the mailbox's next message if it's a copy of one that has a note, and returns whether it is.
+pub fn Catalog.add_if_duplicate(edit self, identity: Fingerprint?) -> Bool {
+  known = identity else return false
+  original = @originals.get(known) else return false
+  @duplicates.push(Duplicate { place: @message_count() + 1, folder: @notes[original].folder })
+  true
+}
 
 // Adds the mailbox's next message, and returns the name of its note's folder.
-pub fn Catalog.add_note(edit self, mail: Message, exported: Note) -> Text {
+pub fn Catalog.add_note(edit self, mail: Message, identity: Fingerprint?, exported: Note) -> Text {
   claim @notes.size == old @notes.size + 1 and @notes.starts_with(old @notes)
   claim @notes[@notes.size - 1].folder == result
   claim @unreadable == old @unreadable
@@ -45,6 +59,7 @@ pub fn Catalog.add_note(edit self, mail: Message, exported: Note) -> Text {
   subject = if words.is_empty() { "no subject" } else { words }
   folder = @names.reserve_folder("{day_text(day)} {subject}")
   placeholders = exported.links.placeholders
+  if identity is some(known) { @originals[known] = @notes.size }
   @notes.push(Entry {
     folder,
     day,

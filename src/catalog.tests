@@ -5,7 +5,7 @@ fn folders(messages: [(Text?, Text?)]) -> List<Text> {
   var listed = Catalog.new()
   for (date, subject) in messages {
     mail = Message { subject, sender: none, recipients: none, date }
-    _ = listed.add_note(mail, note.from_message(mail))
+    _ = listed.add_note(mail, none, note.from_message(mail))
   }
 
   listed.notes.map(entry => entry.folder)

@@ -9,6 +9,7 @@ import io
 import system
 import ./browser
 import ./catalog { Catalog }
+import ./fingerprint
 import ./folder
 import ./index
 import ./mbox
@@ -147,8 +148,11 @@ fn add_message(edit tree: file_trees.TreeWriter, edit listed: Catalog, source: [
   }
 
   mail = parse_alone(source) else return add_to_tree(edit tree, "", listed.add_unreadable(), source)
+  identity = fingerprint.of(mail)
+  if listed.add_if_duplicate(identity) { return }
+
   exported = note.from_message(mail)
-  add_note(edit tree, listed.add_note(mail, exported), exported)
+  add_note(edit tree, listed.add_note(mail, identity, exported), exported)
 }
 
 // Returns none for a message that `read_message` would refuse.

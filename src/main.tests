@@ -555,6 +555,163 @@ test "--open shows a mailbox's index, and says so if it can't" with scenarios {
   })
 }
 
+fn with_id(id: Str, date: Str, subject: Str, rest: Str) -> Text {
+  from_shop(date, subject, "Message-ID: {id}\n{rest}")
+}
+
+const paid = with_logo(`<p>Total 12.50 <img src="cid:logo">`) + "--b--\n"
+const first_receipt = with_id("<r1@example.com>", monday, "Your receipt", paid)
+const leek_soup = with_id("<s1@example.com>", tuesday, "Leek soup", html("<p>Two leeks\n"))
+
+test "a message that was delivered three times gets one folder and one row" with scenarios {
+  summary = """
+    Saved 2 notes from 4 messages.
+
+    Duplicates that were skipped:
+      message 3 is a copy of 2027-01-04 Your receipt
+      message 4 is a copy of 2027-01-04 Your receipt
+
+    """
+
+  with_tool(() => {
+    expect export_mbox(mailbox_of([first_receipt, leek_soup, first_receipt, first_receipt]))
+      == CommandResult { stdout: summary }
+    expect read_file("notes/report.txt") == summary
+    expect Set.of(files_in("notes").keys().map(path => copy path.cut('/').0)) == Set.of<Text>([
+      "2027-01-04 Your receipt",
+      "2027-01-05 Leek soup",
+      "index.html",
+      "report.txt",
+    ])
+    expect read_file("notes/index.html") is some(page) and page.count("<tr><td>") == 2
+  })
+}
+
+test "copies may have come by different servers" with scenarios {
+  input = from_line
+    + "Received: by mx1.example.com; Mon, 4 Jan 2027 10:00:05 +0000\nX-Mozilla-Status: 0001\n"
+    + first_receipt
+    + "\nFrom - Wed Jan 06 08:30:00 2027\nX-Mozilla-Status: 0000\nDelivered-To: me@example.com\n"
+    + "Received: by mx2.example.com; Wed, 6 Jan 2027 08:30:00 +0000\n"
+    + first_receipt.replace("Message-ID: <r1@example.com>", "Message-Id:\n <r1@example.com> ")
+
+  with_tool(() => {
+    expect run_command("--mailbox - notes", input) == CommandResult {
+      stdout: """
+        Saved 1 note from 2 messages.
+
+        Duplicates that were skipped:
+          message 2 is a copy of 2027-01-04 Your receipt
+
+        """,
+    }
+  })
+}
+
+test "a copy uses up no name, and its note is listed and counted once" with scenarios {
+  gone = html(`<img src="cid:gone"><img src="https://example.com/opened.gif">` + "\n")
+  second = with_id("<r2@example.com>", monday, "Your receipt", gone)
+  with_tool(() => {
+    expect export_mbox(mailbox_of([first_receipt, first_receipt, second, second, first_receipt]))
+      == CommandResult {
+        stdout: """
+          Saved 2 notes from 5 messages.
+
+          Notes with missing images:
+            2027-01-04 Your receipt-2
+
+          Duplicates that were skipped:
+            message 2 is a copy of 2027-01-04 Your receipt
+            message 4 is a copy of 2027-01-04 Your receipt-2
+            message 5 is a copy of 2027-01-04 Your receipt
+
+          Notes with images that weren't fetched: 1
+
+          """,
+      }
+  })
+}
+
+test "messages with no ID, an empty one or one in another case aren't copies" with scenarios {
+  total = html("<p>Total 12.50\n")
+  unnamed = List.filled(2, from_shop(monday, "Your receipt", total))
+  named = ["", "", "<r1@example.com>", "<R1@example.com>"].map(
+    id => with_id(id, monday, "Your receipt", total)
+  )
+  with_tool(() => {
+    expect export_mbox(mailbox_of(unnamed + named))
+      == CommandResult { stdout: "Saved 6 notes from 6 messages.\n" }
+  })
+}
+
+test "a copy counts toward an unreadable message's place, which is never a copy" with scenarios {
+  with_tool(() => {
+    expect export_mbox(mailbox_of([leek_soup, leek_soup, "just words\n", "just words\n"]))
+      == CommandResult {
+        exit_code: 1,
+        stdout: """
+          Saved 1 note from 4 messages.
+
+          Messages that can't be read, kept as they came:
+            unreadable-3.eml
+            unreadable-4.eml
+
+          Duplicates that were skipped:
+            message 2 is a copy of 2027-01-05 Leek soup
+
+          """,
+        stderr: "mailnote: the mailbox is saved, but a message is damaged or can't be read\n",
+      }
+  })
+}
+
+test "a damaged message's copy is skipped too" with scenarios {
+  unclosed = "Content-Type: multipart/mixed; boundary=b\n\n--b\n{html("<p>Total\n")}"
+  damaged = with_id("<d1@example.com>", monday, "Your receipt", unclosed)
+  with_tool(() => {
+    expect export_mbox(mailbox_of([damaged, damaged])) == CommandResult {
+      exit_code: 1,
+      stdout: """
+        Saved 1 note from 2 messages.
+
+        Damaged notes:
+          2027-01-04 Your receipt
+
+        Duplicates that were skipped:
+          message 2 is a copy of 2027-01-04 Your receipt
+
+        """,
+      stderr: "mailnote: the mailbox is saved, but a message is damaged or can't be read\n",
+    }
+  })
+}
+
+test "a different message with the same ID isn't lost, and has copies of its own" with scenarios {
+  other = first_receipt.replace("12.50", "3.00")
+  with_tool(() => {
+    expect export_mbox(mailbox_of([first_receipt, other, other, first_receipt])) == CommandResult {
+      stdout: """
+        Saved 2 notes from 4 messages.
+
+        Duplicates that were skipped:
+          message 3 is a copy of 2027-01-04 Your receipt-2
+          message 4 is a copy of 2027-01-04 Your receipt
+
+        """,
+    }
+
+    expect body_of("notes/2027-01-04 Your receipt-2") is some(body) and body.contains("Total 3.00")
+  })
+}
+
+test "the note is made from the first copy" with scenarios {
+  with_tool(() => {
+    _ = export_mbox(mailbox_of([leek_soup, leek_soup.replace("\n", "\r\n")]))
+    expect body_of("notes/2027-01-05 Leek soup") is some(body) and body.ends_with("Two leeks\n")
+    expect read_file("notes/2027-01-05 Leek soup-2/note.html") is none
+  })
+}
+
 table Mail  | source: Text {
   receipt   | "Subject: Soup\n" + multipart("related", [html("<img src=cid:a>"), png("a", "a", "A")])
   namesake  | "Subject: SOUP\n" + multipart("related", [html("<img src=cid:a>"), png("a", "a", "B")])

@@ -1,7 +1,7 @@
 // Tells the user what a note or a mailbox lacks, and what a note has besides its pictures.
 import printf
 import unicode
-import ./catalog { Catalog }
+import ./catalog { Catalog, Duplicate }
 import ./folder
 import ./links { Absence, Links, Placeholder, SavedPart }
 
@@ -62,6 +62,7 @@ pub fn write_for_mailbox(listed: Catalog) -> Text {
   notes = listed.notes
   damaged = notes.filter(entry => entry.is_damaged).map(entry => entry.folder)
   incomplete = notes.filter(entry => entry.has_missing_images).map(entry => entry.folder)
+  skipped = listed.duplicates.map(duplicate => describe_copy(duplicate))
   unfetched = notes.count(entry => entry.has_outside_images)
 
   var report =
@@ -69,11 +70,16 @@ pub fn write_for_mailbox(listed: Catalog) -> Text {
   add_section(edit report, "Messages that can't be read, kept as they came", listed.unreadable)
   add_section(edit report, "Damaged notes", damaged)
   add_section(edit report, "Notes with missing images", incomplete)
+  add_section(edit report, "Duplicates that were skipped", skipped)
   if unfetched > 0 {
     report.add("\nNotes with images that weren't fetched: {unfetched.with_commas()}\n")
   }
 
   report
+}
+
+fn describe_copy(duplicate: Duplicate) -> Text {
+  "message {duplicate.place} is a copy of {duplicate.folder}"
 }
 
 fn add_placeholders(edit report: Text, placeholders: [Placeholder]) {

@@ -94,3 +94,10 @@ test "a mailbox's report is in mailbox order, and a note may be in several secti
 
     """
 }
+
+test "a skipped copy's place has no commas, though a count does" {
+  soup = "Message-ID: <a>\nSubject: Soup\n"
+  report = write_for_mailbox(catalog_of(List.filled(1000, soup)))
+  expect report.starts_with("Saved 1 note from 1,000 messages.\n")
+  expect report.ends_with("\n  message 1000 is a copy of undated Soup\n")
+}

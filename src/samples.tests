@@ -1,6 +1,7 @@
 // Builds mail for the tests.
 import codec
 import ./catalog { Catalog }
+import ./fingerprint
 import ./message
 import ./note
 
@@ -57,7 +58,9 @@ pub fn catalog_of(messages: [Text]) -> Catalog {
       continue
     }
 
-    _ = listed.add_note(mail, note.from_message(mail))
+    identity = fingerprint.of(mail)
+    if listed.add_if_duplicate(identity) { continue }
+    _ = listed.add_note(mail, identity, note.from_message(mail))
   }
 
   listed
