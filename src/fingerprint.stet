@@ -26,7 +26,7 @@ data PartOutline {
   damage: Text?,
 }
 
-Outline is Bytes
+Outline is Bytes { is_saved = false }
 
 // Returns none for a message that's never a copy.
 pub fn of(mail: Message) -> Fingerprint? {
