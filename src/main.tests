@@ -768,6 +768,59 @@ test "each message is saved once, just as it would be alone, and nothing else is
   })
 }
 
+// No two of these say the same, but they all have one subject.
+table Content | source: Text {
+  soup        | html("Soup\n")
+  tea         | html("Tea\n")
+  unreadable  | Mail.costly.source
+}
+
+table Id  | field: Str {
+  missing | ""
+  empty   | "Message-ID: \n"
+  small   | "Message-ID: <a@b>\n"
+  capital | "Message-ID: <A@b>\n"
+}
+
+type Deliveries = List<(Id, Content)> where it.size <= 12
+
+test "duplicates match a model of the ticket" (deliveries: Deliveries) with scenarios {
+  var sources = List<Text>(), notes = List<(Id, Content, Text)>(), kept = "", skipped = ""
+  var expected: Set<Text> = Set.of<Text>(["index.html", "report.txt"])
+  for at, (id, content) in deliveries {
+    sources.push("Received: by mx{"0".repeat(at)}\n{id.field}Subject: Lunch\n{content.source}")
+    original = notes.first_where(made => made.0 == id and made.1 == content).map(made => made.2)
+    if content == :unreadable {
+      kept.add("  unreadable-{at + 1}.eml\n")
+      expected.add("unreadable-{at + 1}.eml")
+    } else if id is :small | :capital and original is some(name) {
+      skipped.add("  message {at + 1} is a copy of {name}\n")
+    } else {
+      name = if notes.is_empty() { "undated Lunch" } else { "undated Lunch-{notes.size + 1}" }
+      notes.push((id, content, name))
+      expected.extend(["{name}/note.html", "{name}/report.txt"])
+    }
+  }
+
+  var summary = "Saved {notes.size.with_noun("note")} from {sources.size.with_noun("message")}.\n"
+  if kept != "" {
+    summary.add("\nMessages that can't be read, kept as they came:\n{kept}")
+  }
+
+  if skipped != "" { summary.add("\nDuplicates that were skipped:\n{skipped}") }
+
+  with_tool(() => {
+    outcome = export_mbox(mailbox_of(sources))
+    expect outcome.stdout == summary and outcome.exit_code == if kept == "" { 0 } else { 1 }
+    expect Set.of(files_in("notes").keys()) == expected
+    expect read_file("notes/index.html") is some(page) and page.count("<tr><td>") == notes.size
+    for (_, content, name) in notes {
+      text = content.source.cut_text("\n\n").1 else panic("no body")
+      expect body_of("notes/{name}") is some(body) and body.ends_with(text)
+    }
+  })
+}
+
 test "whatever fails, there's a whole mailbox or none" with scenarios {
   set_time_limit(120s)
   with_tool(() => {

@@ -18,10 +18,14 @@ def picture(at):
     return random.Random(at).randbytes(5 << 20 if at % 500 == 0 else 5000)
 
 
-# Every receipt has the same subject, and a picture with the same name and ID.
+# Every receipt has the same subject, and a picture with the same name and ID. Each two share a
+# Message-ID, though they differ, and every tenth is delivered again at the end.
+REPEATED = range(0, COUNT, 10)
 box = mailbox.mbox("mail.mbox")
-for at in range(COUNT):
+for delivery, at in enumerate([*range(COUNT), *REPEATED]):
     message = MIMEMultipart("related")
+    message["Received"] = f"by mx{delivery}.example.com"
+    message["Message-ID"] = f"<{at // 2}@example.com>"
     message["Subject"] = "Your receipt"
     message["Date"] = f"{1 + at % 2} Jan 2027 10:00:00 +0000"
     message.attach(MIMEText(f'<img src="cid:logo">\nFrom receipt {at}\n', "html"))
@@ -33,7 +37,11 @@ box.close()
 
 command = [os.environ["PROGRAM"], "--mailbox", "mail.mbox", "notes"]
 report = subprocess.run(command, check=True, stdout=subprocess.PIPE, umask=0).stdout.decode()
-assert report == "Saved 2,000 notes from 2,000 messages.\n"
+expected = "Saved 2,000 notes from 2,200 messages.\n\nDuplicates that were skipped:\n"
+for place, at in enumerate(REPEATED, COUNT + 1):
+    number = f"-{at // 2 + 1}" if at > 0 else ""
+    expected += f"  message {place} is a copy of 2027-01-01 Your receipt{number}\n"
+assert report == expected
 
 moved = Path("notes").rename("moved")
 links = re.findall(r'href="([^"]*)"', (moved / "index.html").read_text())
