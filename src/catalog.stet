@@ -12,6 +12,7 @@ const max_field_bytes = 2000
 
 pub data Entry {
   folder: Text,
+  identity: Fingerprint?,
   day: time.Date?,
   sender: Text,
   subject: Text,
@@ -28,7 +29,7 @@ pub type Catalog {
   pub readonly notes: List<Entry> = [],
   pub readonly unreadable: List<Text> = [],  // the file that each such message is kept in
   pub readonly duplicates: List<Duplicate> = [],
-  pub readonly originals: Map<Fingerprint, Size> = Map(),  // where each one's entry is in `notes`
+  originals: Map<Fingerprint, Size> = Map(),  // where each one's entry is in `notes`
   names: Names,
 }
   // No folder is hidden, outside the mailbox's own or shared by two notes.
@@ -36,12 +37,41 @@ pub type Catalog {
   claim every i in 0..@notes.size, j in 0..i { @notes[i].folder != @notes[j].folder }
   claim every entry in @notes { @names.is_taken(entry.folder) }
 
+  // No message has two notes.
+  claim every i in 0..@notes.size, j in 0..i {
+    @notes[i].identity is none or @notes[i].identity != @notes[j].identity
+  }
+
+  // `originals` finds every note that has a fingerprint, and finds nothing else.
+  claim every known, at in @originals { at < @notes.size and @notes[at].identity == known }
+  claim every at, entry in @notes {
+    if entry.identity is some(known) { @originals.get(known) == at }
+  }
+
 pub fn Catalog.new() -> Catalog { Catalog { names: Names.new() } }
 
 pub fn Catalog.message_count(self) -> Int { @notes.size + @unreadable.size + @duplicates.size }
 
+pub spec fn Catalog.has_note_for(self, identity: Fingerprint?) -> Bool {
+  identity is not none and any entry in @notes { entry.identity == identity }
+}
+
+// Whether the latest message is listed as a copy, with the folder of a note that has `identity`.
+pub spec fn Catalog.ends_with_copy_of(self, identity: Fingerprint?) -> Bool {
+  identity is not none
+    and @duplicates.last() is some(latest)
+    and latest.place == @message_count()
+    and any entry in @notes { entry.identity == identity and entry.folder == latest.folder }
+}
+
 // Adds the mailbox's next message if it's a copy of one that has a note, and returns whether it is.
 pub fn Catalog.add_if_duplicate(edit self, identity: Fingerprint?) -> Bool {
+  claim result == (old self).has_note_for(identity)
+  claim if result { @ends_with_copy_of(identity) }
+  claim @duplicates.starts_with(old @duplicates)
+  claim @duplicates.size == old @duplicates.size + if result { 1 } else { 0 }
+  claim @notes == old @notes and @unreadable == old @unreadable
+
   known = identity else return false
   original = @originals.get(known) else return false
   @duplicates.push(Duplicate { place: @message_count() + 1, folder: @notes[original].folder })
@@ -50,9 +80,10 @@ pub fn Catalog.add_if_duplicate(edit self, identity: Fingerprint?) -> Bool {
 
 // Adds the mailbox's next message, and returns the name of its note's folder.
 pub fn Catalog.add_note(edit self, mail: Message, identity: Fingerprint?, exported: Note) -> Text {
+  proved require not @has_note_for(identity)
   claim @notes.size == old @notes.size + 1 and @notes.starts_with(old @notes)
-  claim @notes[@notes.size - 1].folder == result
-  claim @unreadable == old @unreadable
+  claim @notes[@notes.size - 1].folder == result and @notes[@notes.size - 1].identity == identity
+  claim @unreadable == old @unreadable and @duplicates == old @duplicates
 
   day = day_of(mail.date else "")
   words = on_one_line(mail.subject else "")
@@ -62,6 +93,7 @@ pub fn Catalog.add_note(edit self, mail: Message, identity: Fingerprint?, export
   if identity is some(known) { @originals[known] = @notes.size }
   @notes.push(Entry {
     folder,
+    identity,
     day,
     sender: shortened(on_one_line(mail.sender else "")),
     subject: shortened(subject),
@@ -76,7 +108,7 @@ pub fn Catalog.add_note(edit self, mail: Message, identity: Fingerprint?, export
 // Adds the mailbox's next message, and returns the name of the file to keep it in.
 pub fn Catalog.add_unreadable(edit self) -> Text {
   claim @unreadable == old @unreadable + [result]
-  claim @notes == old @notes
+  claim @notes == old @notes and @duplicates == old @duplicates
 
   name = "unreadable-{@message_count() + 1}.eml"
   @unreadable.push(name)

@@ -105,7 +105,10 @@ fn add_mailbox(
 
   claim if succeeds {
     any add_to_tree(_, within, name, summary) returned _ {
-      within == "" and name == folder.report_name and report.lists_problems(summary, result)
+      within == ""
+        and name == folder.report_name
+        and report.lists_problems(summary, result)
+        and report.lists_duplicates(summary, result)
     }
   }
 
@@ -125,12 +128,18 @@ fn next_message(edit messages: mbox.Reader, edit input: io.Reader) -> List<u8>? 
 
 fn add_message(edit tree: file_trees.TreeWriter, edit listed: Catalog, source: [u8]) {
   // The catalog gains one entry. Under its name is the whole message, or the note that was made
-  // from this message alone, and nothing else is written.
+  // from this message alone, and nothing else is written. If a note has this message's fingerprint
+  // already, the entry names that note, and nothing is written.
   claim listed.notes.starts_with(old listed.notes)
   claim listed.unreadable.starts_with(old listed.unreadable)
+  claim listed.duplicates.starts_with(old listed.duplicates)
   claim listed.message_count() == (old listed).message_count() + 1
   claim before parse_alone(parsed) { parsed == source }
   claim before note.from_message(given) {
+    last parse_alone returned some(parsed) and identical(given, parsed)
+  }
+
+  claim before fingerprint.of(given) {
     last parse_alone returned some(parsed) and identical(given, parsed)
   }
 
@@ -140,6 +149,12 @@ fn add_message(edit tree: file_trees.TreeWriter, edit listed: Catalog, source: [
         was_note_written(listed.notes[listed.notes.size - 1].folder, made)
           and add_to_tree.calls.size == made.links.folder.files.size + 2
       }
+        and last fingerprint.of returned taken
+        and listed.notes[listed.notes.size - 1].identity == taken
+    } else if listed.duplicates.size > old listed.duplicates.size {
+      last fingerprint.of returned taken
+        and listed.ends_with_copy_of(taken)
+        and add_to_tree.calls.size == 0
     } else {
       parse_alone returned none
         and was_written("", listed.unreadable[listed.unreadable.size - 1], source)

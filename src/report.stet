@@ -56,8 +56,16 @@ pub spec fn lists_problems(report: [u8], listed: Catalog) -> Bool {
     }
 }
 
+// Whether `report` lists each skipped copy, with its place and its note's folder.
+pub spec fn lists_duplicates(report: [u8], listed: Catalog) -> Bool {
+  every duplicate in listed.duplicates {
+    has_entry(report, describe_copy(duplicate).bytes + ['\n'])
+  }
+}
+
 pub fn write_for_mailbox(listed: Catalog) -> Text {
   claim lists_problems(result, listed)
+  claim lists_duplicates(result, listed)
 
   notes = listed.notes
   damaged = notes.filter(entry => entry.is_damaged).map(entry => entry.folder)
@@ -79,6 +87,8 @@ pub fn write_for_mailbox(listed: Catalog) -> Text {
 }
 
 fn describe_copy(duplicate: Duplicate) -> Text {
+  claim result.starts_with("message {duplicate.place} ") and result.ends_with(duplicate.folder)
+
   "message {duplicate.place} is a copy of {duplicate.folder}"
 }
 
