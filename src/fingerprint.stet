@@ -2,75 +2,60 @@
 //
 // An ID isn't enough, since a sender may use one twice and a delivery may be cut short. So a
 // fingerprint also covers all that a note is made from.
-import bytes { Bytes }
-import sha256
-import ./message { Body, Message, Part }
+import sha256 { Sha256 }
+import ./message { Message, Part }
 
 pub type Fingerprint = [u8; 32]
-
-// A message, without what differs between its copies, and with digests for its contents.
-data Outline {
-  id: List<u8>,
-  fields: List<Text?>,
-  bodies: List<(Fingerprint, Int?)>,
-  parts: List<PartOutline>,
-  damage: List<Text>,
-}
-
-data PartOutline {
-  id: List<u8>?,
-  group: Int?,
-  wanted_name: Text,
-  is_image: Bool,
-  contents: Fingerprint,
-  damage: Text?,
-}
-
-Outline is Bytes { is_saved = false }
 
 // Returns none for a message that's never a copy.
 pub fn of(mail: Message) -> Fingerprint? {
   claim (result is none) == (mail.id is none)
 
-  id = try mail.id
+  var digest = Digest { hash: Sha256.new() }
+  digest.add(try mail.id)
   fields: List<Text?> = [mail.subject, mail.sender, mail.recipients, mail.date]
-  var groups = Map<Int, Int>()
-  outline = Outline {
-    id,
-    fields: fields.map(field => field.map(value => value.words().list().join(" "))),
-    bodies: mail.bodies.map(body => (of_body(body), renumber(body.group, edit groups))),
-    parts: mail.parts.map(part => outline_of(part, edit groups)),
-    damage: mail.damage,
+  for field in fields {
+    digest.add(field.map(value => value.words().list().join(" ")))
   }
 
-  sha256.sha256(bytes.encode(outline))
-}
+  digest.add("{mail.bodies.size} {mail.parts.size}")
+  for body in mail.bodies {
+    digest.add_group(body.group)
 
-fn outline_of(part: Part, edit groups: Map<Int, Int>) -> PartOutline {
-  PartOutline {
-    id: part.label.id,
-    group: renumber(part.label.group, edit groups),
-    wanted_name: part.wanted_name,
-    is_image: part.is_image,
-    contents: if part.contents.has(0) {
-      sha256.sha256(part.contents)
-    } else {
-      of_text(part.contents)
-    },
-    damage: part.damage,
+    // A plain text has been put in a <div>, with each CR escaped.
+    digest.add_text(body.html.trim_end().trim_suffix("</div>").replace("&#13;\n", "\n"))
   }
+
+  for part in mail.parts { digest.add_part(part) }
+  for problem in mail.damage { digest.add(problem) }
+  digest.hash.digest()
 }
 
-// A group is known by its offset in the message, which moves when a server adds a field.
-fn renumber(group: Int?, edit numbers: Map<Int, Int>) -> Int? {
-  next = numbers.size
-  numbers.get_or_insert(try group, next)
+type Digest { hash: Sha256, group_numbers: Map<Int, Int> = Map() }
+
+// The size keeps one piece from running into the next.
+fn Digest.add(edit self, piece: [u8]?) {
+  contents = piece else return @hash.add("none:")
+  @hash.add("{contents.size}:")
+  @hash.add(contents)
 }
 
-// A plain text has been put in a <div>, with each CR escaped.
-fn of_body(body: Body) -> Fingerprint {
-  of_text(body.html.trim_end().trim_suffix("</div>").replace("&#13;\n", "\n"))
+fn Digest.add_part(edit self, part: Part) {
+  @add(part.label.id)
+  @add_group(part.label.group)
+  @add(part.wanted_name)
+  @add("{part.is_image}")
+  @add(part.damage)
+  if part.contents.has(0) { @add(part.contents) } else { @add_text(part.contents) }
 }
 
 // Mail programs change how lines end, and how many empty ones follow a message.
-fn of_text(text: [u8]) -> Fingerprint { sha256.sha256(text.trim_end().replace("\r\n", "\n")) }
+fn Digest.add_text(edit self, text: [u8]) { @add(text.trim_end().replace("\r\n", "\n")) }
+
+// A group is known by its offset in the message, which moves when a server adds a field.
+fn Digest.add_group(edit self, group: Int?) {
+  offset = group else return @add(none)
+  next = @group_numbers.size
+  number = @group_numbers.get_or_insert(offset, next)
+  @add("{number}")
+}

@@ -129,3 +129,11 @@ test "a delivery that was cut short anywhere isn't a copy of the whole one" {
     expect not are_copies(receipt[..size], receipt)
   }
 }
+
+test "words that move from one field to the next make another message" {
+  expect not are_copies(
+    "Message-ID: <a>\nSubject: ab\nFrom: c\n",
+    "Message-ID: <a>\nSubject: a\nFrom: bc\n",
+  )
+  expect not are_copies("Message-ID: <a>\nSubject: a\n", "Message-ID: <a>\nFrom: a\n")
+}
