@@ -34,10 +34,17 @@ Thunderbird or Gmail writes, or `-`. FOLDER then holds:
 - a folder for each message, such as `2027-01-04 Your receipt`, with what exporting it alone gives
 - `unreadable-N.eml`, if the Nth message would be refused alone
 - `index.html`, which links to all of those, newest first, and which `--open` shows
-- `report.txt`, which is printed too, and lists what's unreadable, damaged or missing an image
+- `report.txt`, which is printed too, and lists what's unreadable, damaged, missing an image or
+  skipped
+
+A message that's in the mailbox several times is exported once, from its first copy. The report
+gives each later copy's place, as in `message 3 is a copy of 2027-01-04 Your receipt`. Copies have
+the same Message-ID and say the same, whatever header fields a server or a mail program added. A
+message gets its own note if it has no ID, or if its subject, sender, recipients, date, text or
+files differ from those of the earlier one with its ID.
 
 Messages are exported one at a time. That takes a few times the largest one's size in memory, and
-about 500 bytes for each of the others: 13 MB for a mailbox of 3.8 GB and 3,000 messages.
+about 700 bytes for each of the others: 15 MB for a mailbox of 3.8 GB and 3,000 messages.
 
 | Exit code | Meaning |
 |-|-|
@@ -83,8 +90,14 @@ These hold for each part and each reference that's found. Finding them is only t
 These hold for each message that's found in a mailbox, if the export succeeds. Finding them is only
 tested.
 
-- Each is handed to `add_to_tree` once: either whole, or as the files of the note that was made from
-  it alone, under that note's folder. Which messages count as unreadable is only tested.
+- Unless it's skipped as a copy, each is handed to `add_to_tree` once: either whole, or as the files
+  of the note that was made from it alone, under that note's folder. Which messages count as
+  unreadable is only tested.
+- Each readable message that has an ID gets a fingerprint, and no two notes have the same one. A
+  message is skipped only if an earlier one with its fingerprint has a note, and then nothing is
+  written for it. Finding the ID is only tested, and so is that copies have the same fingerprint and
+  different messages don't.
+- The report has a line for each skipped copy, with its place and the folder of that note.
 - No note's folder has a name with a slash or a control character, or that starts with a dot. No
   two notes have the same folder.
 - The index has a row for each note and an item for each unreadable message, and the report lists
@@ -105,6 +118,8 @@ tested.
 - That the subject, sender, recipients and date come first in the note, and are never markup. A
   sender's style sheet can still hide or cover them.
 - Splitting a mailbox, and that each folder holds what exporting its message alone gives.
+- Which messages are copies. A fingerprint is a SHA-256 digest of the ID and of all that the note is
+  made from, apart from line endings and some white space.
 - The days and subjects in folders' names, the order and the marks in the index, and the rest of a
   mailbox's report. Memory was measured by hand.
 - That the content policy comes before anything of the sender's that could load or run, allows
