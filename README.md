@@ -63,45 +63,49 @@ GIF or WebP. One in another format may be read as text.
 
 ## What's proved
 
-These hold for each part and each reference that's found. Finding them is only tested.
+The proofs cover the messages, parts and references that the program finds. Finding them is only
+tested, so the proofs don't rule out losing one that it misses. Nothing is proved about a note's
+text. Below, a file is "saved" if the program asks for it to be written, in an export that reads and
+writes without failing. That its bytes reach the disk is only tested, and so are the exit codes.
 
-- A `cid:` reference is given the file of a part whose Content-ID, without its angle brackets,
-  equals the reference with its escapes decoded. Of several, it's the first in the HTML's own
-  multipart/related, or else the first that was found. If there's none, it's given a placeholder.
-- Of a Content-ID field, nothing is dropped but one pair of angle brackets, and the space and
-  comments outside them. The last comment may be cut short.
-- Any other image is given the picture that's decoded from its `data:` address, or else a
-  placeholder. It's never given a part's file. The exception is an empty background, which asks for
-  no image. Which addresses are images, and how a `data:` address is decoded, are only tested.
-- The address that's made for a file decodes to that file's name, and needs no escaping.
-- The report lists every placeholder by its name, and with its whole address, unless that's a
-  damaged `data:` address or has unprintable characters. It also lists every part other than the
-  images that were given to a picture or a background. The headings are only tested.
-- No name has a slash or a control character, or starts with a dot. No two are equal, and none is
-  `note.html` or `report.txt`.
-- Each part has one file of its own, with its contents, whatever refers to it.
-- Unless an export fails to read or write, the page, the report and each of those files are handed
-  to `add_to_tree`, with their contents, and nothing else is. That function always asks Stet's
-  library to write a file of that name. The exit codes, and that the bytes reach the disk, are only
-  tested.
-- Apart from starting the browser, the command changes the disk only by having that library save
-  FOLDER, and never asks it to replace what's there.
+In a note:
 
-These hold for each message that's found in a mailbox, if the export succeeds. Finding them is only
-tested.
+- A `cid:` reference gets the file of a part whose Content-ID, without its angle brackets, equals
+  the reference with its escapes decoded. If no part matches, it gets a placeholder.
+- If several parts match, it gets the first that's bundled with the HTML in a multipart/related, or
+  else the first that was found. Working out which are bundled together is only tested.
+- Reading a Content-ID drops nothing but one pair of angle brackets, and the space and comments
+  outside them.
+- An image that isn't a `cid:` reference never gets a part's file. It gets the picture in its
+  `data:` address, or else a placeholder. An empty background is left alone. Which addresses are
+  images, and how a `data:` address is decoded, are only tested.
+- A reference's new address names just the file that it got, whatever characters that name has.
+- The report lists every placeholder and the address that it stands for. A damaged `data:` address,
+  or one with unprintable characters, may not be given exactly.
+- The report lists every part, except the images that the HTML uses as a picture or a background.
+  Its headings, and what it says about damage, are only tested.
+- No file's name has a slash or a control character, or starts with a dot. No two are the same, and
+  no other file takes the name `note.html` or `report.txt`.
+- Each part has one file of its own, with its contents, whether or not anything refers to it.
+- The page, the report, the parts, the `data:` pictures and the placeholders are all saved, and
+  nothing else is.
 
-- Unless it's skipped as a copy, each is handed to `add_to_tree` once: either whole, or as the files
-  of the note that was made from it alone, under that note's folder. Which messages count as
-  unreadable is only tested.
-- Each readable message that has an ID gets a fingerprint, and no two notes have the same one. A
-  message is skipped only if an earlier one with its fingerprint has a note, and then nothing is
-  written for it. Finding the ID is only tested, and so is that copies have the same fingerprint and
-  different messages don't.
-- The report has a line for each skipped copy, with its place and the folder of that note.
+In a mailbox:
+
+- Unless it's skipped as a copy, each message is saved once: as a note that's made from it alone, or
+  whole if it can't be read. Which messages can't be read is only tested.
+- Messages are compared by a fingerprint of their ID and contents. No two notes have the same one,
+  and a message is skipped only if an earlier note has its fingerprint. That copies get the same
+  fingerprint, and different messages don't, is only tested, and so is finding the ID.
+- `report.txt` lists each unreadable message, and each skipped copy with its place and its note's
+  folder.
 - No note's folder has a name with a slash or a control character, or that starts with a dot. No
   two notes have the same folder.
-- The index has a row for each note and an item for each unreadable message, and the report lists
-  each unreadable message. That a row or an item is a link to the right file is only tested.
+- The index leaves out no note and no unreadable message. What it shows for each, and where that
+  links, are only tested.
+
+Apart from starting the browser, the command changes the disk only by asking Stet's library to save
+FOLDER, and never asks it to replace what's there.
 
 ## What's only tested
 
@@ -117,7 +121,9 @@ tested.
   picture.
 - That the subject, sender, recipients and date come first in the note, and are never markup. A
   sender's style sheet can still hide or cover them.
-- Splitting a mailbox, and that each folder holds what exporting its message alone gives.
+- Splitting a mailbox, and that each folder holds what exporting its message alone gives. A message
+  whose `From ` line isn't recognized is taken for the end of the one before it, and may be lost
+  with no warning. NOTES.md says which lines are recognized.
 - Which messages are copies. A fingerprint is a SHA-256 digest of the ID and of all that the note is
   made from, apart from line endings and some white space.
 - The days and subjects in folders' names, the order and the marks in the index, and the rest of a
@@ -130,5 +136,6 @@ tested.
   a disk.
 - That the folder holds exactly the note's files, and that only their owner can read them.
 - That the folder appears whole or not at all, and replaces nothing, through a kill, a power loss,
-  a failing disk or two exports at once.
+  a failing disk or two exports at once. An export that's interrupted may leave a hidden
+  `.partial-tree-of-FOLDER` beside it, which the next export to FOLDER removes.
 - `--open`, with a stand-in for the desktop. No test displays a note in a real browser.
