@@ -94,3 +94,143 @@ NOTES.md, and may be deliberate.
   does, until the next export to that FOLDER.
 - **Should a copy be skipped if only its From's quotes differ?** `Shop <…>` and `"Shop" <…>` give two
   notes. So does a copy to which a filter added a malformed header field.
+
+## 2027-01-07, a second look, of e250244
+
+The code is the same as above, so those bugs and questions stand, and aren't repeated here.
+
+Tried with the built program: 6,000 random trees of multiparts and attached messages, each with a
+CR LF copy, checking that every picture is saved once and no text is lost outside an alternative;
+49 names of character sets; 24 forms of Date; prose that looks like uuencode; about 40 more shapes of
+HTML and CSS; 30 inputs built to be slow; mailboxes of up to 500,000 messages; 20 odd FOLDERs with
+`--open` and a stand-in for the desktop; and limits on open files and on a file's size. Nothing
+panicked, hung or left half a folder. There was still no browser, so notes were only read as text.
+
+### Bugs, worst first
+All of these end with exit code 0. The first three and the last need unusual mail.
+
+**1. A note shows the wrong picture if one multipart/related is inside another.** Two bodies each
+come with their own `<1>`:
+
+    Subject: Soups
+    Content-Type: multipart/mixed; boundary=m
+
+    --m
+    Content-Type: multipart/related; boundary=a
+
+    --a
+    Content-Type: text/html
+
+    Leek <img src="cid:1">
+    --a
+    Content-Type: image/png; name=leek.png
+    Content-ID: <1>
+
+    leek
+    --a--
+    --m
+    Content-Type: multipart/related; boundary=b
+
+    --b
+    Content-Type: multipart/related; boundary=c
+
+    --c
+    Content-Type: text/html
+
+    Beet <img src="cid:1">
+    --c--
+    --b
+    Content-Type: image/png; name=beet.png
+    Content-ID: <1>
+
+    beet
+    --b--
+    --m--
+
+- Right: `Beet <img src="beet.png">`. That HTML and beet.png are both in the multipart/related `b`,
+  and leek.png isn't. NOTES.md says that the one in the same multipart/related wins, and rule 2 that
+  I never see the wrong picture.
+- Got: `Beet <img src="leek.png">`, and the report says that nothing refers to beet.png.
+
+**2. Plain text is lost if it looks a little like a uuencoded file.**
+
+    Subject: My shift
+
+    begin 0700 Monday
+    LUNCH 12:00-12:30
+    end
+
+- Right: a note with those three lines, or at least a report of damage. The second line isn't whole
+  uuencode: its `L` promises 44 bytes, and it has 12.
+- Got: a note with none of the text, and an attachment `Monday` of 44 meaningless bytes. "LUNCH" is
+  in no file, and no damage is reported. The same happens with the two lines `12:00 LUNCH` and
+  `15:00 HQ`, but not with `Lunch at noon`.
+
+**3. A copy gets a second note if its line endings differ and its text has `=0D` at a line's end.**
+Some senders write quoted-printable that way. Put this in a mailbox twice, once with LF and once
+with CR LF:
+
+    From shop@example.com Mon Jan  4 10:00:00 2027
+    Message-ID: <1@example.com>
+    Subject: Soup
+    Content-Transfer-Encoding: quoted-printable
+
+    Two leeks=0D
+    One onion=0D
+
+- Right: one note, as there is without the `=0D`. NOTES.md lets copies differ by CR LF for LF, and
+  rule 10 gives them one note.
+- Got: `Saved 2 notes from 2 messages.`, with `undated Soup` and `undated Soup-2`. HTML does the same.
+
+**4. A mailbox takes two or three times the memory for each message that README.md says.** It has
+100,000 one-line messages, each with an ID, a Date, `From: Corner Shop <orders@shop.example.com>` and
+`Subject: Your receipt for order N`.
+
+- Right: "about 700 bytes for each", so about 70 MB.
+- Got: 149 MB. With a sender and a subject of ordinary length in Russian, it's 219 MB.
+
+**5. A file loses its whole name if that has a control character.** The part has
+`Content-Type: application/pdf; name="=?utf-8?Q?Invoice=0A2027.pdf?="`.
+
+- Right: `Invoice_2027.pdf`. NOTES.md says that a file keeps the sender's name where it can, and that
+  unsafe characters become `_`.
+- Got: `attachment`, with no extension. The sender's name is in no file.
+
+**6. A reference gets the wrong part if a Content-ID isn't ASCII and the text is Latin-1.** HTML with
+`charset=iso-8859-1` has `cid:%E9` and `cid:%C3%A9`. The first picture's ID is the byte E9 between
+brackets, and the second's is the bytes C3 A9.
+
+- Right: each reference gets its own picture (SPEC.md, and rule 2), as it does with `charset=utf-8`.
+- Got: `cid:%E9` is reported missing, and `cid:%C3%A9` shows the first picture.
+
+### For the owner to decide
+Each of these was seen, with exit code 0 where the export ended, and may be deliberate.
+
+- **Should a second HTML part in a multipart/alternative replace the first?** If a filter adds
+  `<p>Scanned for viruses` there as a last part, that's the whole note. The real text is in no file,
+  and the report doesn't say so. A plain footer replaces a plain text in the same way.
+- **Should text before a multipart's first boundary or after its last be kept?** It's in no file,
+  even when it's the message's only text. Two messages with one ID that differ only there, or only
+  in their plain versions or their Cc, count as copies.
+- **Should Cc be kept?** It's in no file, though README.md says that a note gives the "recipients".
+- **Should the text in a `<noframes>` or an `<iframe>` be kept?** If it has a tag, it's dropped, as
+  NOTES.md allows. So `<frameset><frame src="https://example.com/"><noframes><p>Two leeks` leaves a
+  note with no text, and a report that lists nothing.
+- **Should a file with no name get an extension from its type?** A PDF or a calendar invitation is
+  saved as `attachment`, and nothing records its type. So is a text/enriched or XHTML body, whose
+  note is then blank.
+- **Should a Date that isn't standard still give a day?** `2027-01-04T10:00:00Z` is `undated`, and so
+  is a usual date whose zone is `"GMT"`, `0100` or `Eastern Standard Time`.
+- **Should 7-bit text that isn't decoded be reported?** "你好" with `charset=hz-gb-2312` is saved as
+  `~{Dc:C~}`, since it's valid UTF-8. Unlabeled ISO-2022-JP plain text is garbled too.
+- **Should a part that isn't the picture it says it is count as shown?** An image/png that holds
+  `<html>404</html>`, or Thunderbird's notice that it was detached, is reported as an inline image.
+- **Should a `cid:` inside an SVG picture be followed?** The SVG is shown with that reference still
+  in it, and the report says that nothing refers to the picture that it names.
+- **Should `crossorigin` be removed from a picture?** It's kept, and browsers are known to refuse a
+  local file that's asked for that way. That needs trying in a browser.
+- **Should a patch's own `From ` line split a message?** If the mailbox didn't quote
+  `From 1a2b3c Mon Sep 17 00:00:00 2001`, the patch becomes a note of its own, whatever
+  Content-Length says. A single such message that begins with a `From ` line is refused.
+- **Should `.receipt` be saved as `receipt`?** NOTES.md says that leading dots are dropped, but it's
+  saved as `unnamed.receipt`, as a test expects.
