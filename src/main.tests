@@ -836,3 +836,53 @@ test "two mailboxes that are exported to one folder don't mix" with scenarios {
     check_concurrent("--mailbox soup.mbox out", "--mailbox tea.mbox out", busy: ["it's busy"])
   })
 }
+
+test "a message follows Mailman's From line, and others like it" with scenarios {
+  lines: List<Text> = [
+    "\u{feff}From ann at example.com  Tue Jan  5 10:00:00 2027",
+    "From ann at example.com  Tue Jan  5 10:00:00 2027",
+    "From ann@example.com Tue Jan  5 10:00:00 27",
+    "From ann@example.com Tue Jan  5 10:00:00 +01:00 2027",
+    "From ann Tue Jan  5 10:00:00 2027 remote from x",
+    "From Ann Lee <ann@example.com> Tue Jan  5 10:00:00 2027",
+  ]
+
+  prose = "From 10:00 on 4 January 2027 we're closed\nPhone: 123\n\n"
+    + "From what I saw on Mon Jan  4 10:00:00 2027\nit was fine.\n"
+  contents = lines.map(line => "{line}\nSubject: One\n{multipart("mixed", [html("<p>One")])}\n")
+  with_tool(() => {
+    expect export_mbox(contents.join("") + "\u{feff}{from_line}Subject: Seven\n\n{prose}\n")
+      == CommandResult { stdout: "Saved 7 notes from 7 messages.\n" }
+  })
+}
+
+test "a mailbox with such a From line isn't taken for one message" with scenarios {
+  input = each("", "\u{feff}")
+    + mailbox_of(["Subject: One\n" + multipart("mixed", [html("<p>One")])])
+    + "From ann at example.com  Tue Jan  5 10:00:00 2027\nSubject: Two\n\nTwo leeks\n"
+  with_tool(() => {
+    refused = run_command("- note", input)
+    expect refused.exit_code == 2 and refused.stdout == "" and refused.stderr.contains("--mailbox")
+  })
+}
+
+test "what follows the closing boundary ends the note, and tells it from a copy" with scenarios {
+  soup = "Message-ID: <1@example.com>\nSubject: Soup\n" + multipart("mixed", [html("<p>Soup")])
+  missed = "\nFrom ann@example.com\nSubject: Two\n\nTwo leeks\n"
+  with_tool(() => {
+    expect export_mbox(mailbox_of([soup + missed, soup + "One onion\n", soup, soup + " \n\n"]))
+      == CommandResult {
+        stdout: """
+          Saved 3 notes from 4 messages.
+
+          Duplicates that were skipped:
+            message 4 is a copy of undated Soup-3
+
+          """,
+      }
+
+    expect body_of("notes/undated Soup") is some(first) and first.ends_with(">{missed}</div>")
+    expect body_of("notes/undated Soup-2") is some(second) and second.ends_with("One onion\n</div>")
+    expect body_of("notes/undated Soup-3") is some(third) and third.ends_with("<p>Soup")
+  })
+}
