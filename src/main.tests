@@ -886,3 +886,56 @@ test "what follows the closing boundary ends the note, and tells it from a copy"
     expect body_of("notes/undated Soup-3") is some(third) and third.ends_with("<p>Soup")
   })
 }
+
+// The ways that a message can end. BOUNDARY stands for one of its own.
+table Ending | source: Text {
+  text       | "\nSoup\n"
+  markup     | html("<html><p>Soup</html>\n")
+  parts      | "Content-Type: multipart/mixed; boundary=BOUNDARY\n\n--BOUNDARY\n\nSoup\n--BOUNDARY--\n"
+  nested
+    | "Content-Type: multipart/related; boundary=BOUNDARY\n\n--BOUNDARY\n"
+      + multipart("alternative", [html("<script>")])
+      + "--BOUNDARY-- \n"
+  no_parts   | "Content-Type: multipart/mixed; boundary=BOUNDARY\n\n--BOUNDARY--\n"
+  attached   | "Content-Type: message/rfc822\n\n" + multipart("mixed", [html("Soup")])
+  uuencoded  | "Content-Transfer-Encoding: x-uuencode\n\nbegin 644 a\n#04)#\n`\nend\n"
+  base64     | "Content-Transfer-Encoding: base64\n\nQUJD\n"
+}
+
+table Separator | line: Str                                 | is_known: Bool {
+  usual         | "From ann@example.com Mon Jan  4 10:00:00 2027" | true
+  mailman       | "From ann at example.com  Tue Jan  5 10:00:00 2027" | true
+  marked        | "\u{feff}From - Mon Jan 04 2027 10:00:00" | true
+  dateless      | "From ann@example.com"                    | false
+  foreign       | "From ann Di 5. Jan 10:00:00 2027"        | false
+  absent        | ""                                        | false
+}
+
+type Sequence = List<(Separator, Ending)> where it.size <= 5
+
+test "whatever parts two messages, neither vanishes without a warning" (
+  first: Ending,
+  rest: Sequence,
+  has_cr: Bool,
+) with scenarios {
+  messages = [(Separator.usual, first)] + rest
+  var contents = "", found = first, is_garbled = false
+  for at, (separator, ending) in messages {
+    contents.add("{separator.line}\nSubject: Dish {at}\n")
+    contents.add(ending.source.replace("BOUNDARY", "b{at}x") + "\n")
+
+    // A message that's missed is read as the end of the last that was found.
+    if separator.is_known { found = ending } else if found == :base64 { is_garbled = true }
+  }
+
+  with_tool(() => {
+    outcome = export_mbox(if has_cr { contents.replace("\n", "\r\n") } else { contents })
+    expect outcome.exit_code == if is_garbled { 1 } else { 0 }
+    expect outcome.stdout.starts_with("Saved {messages.count(pair => pair.0.is_known)} note")
+
+    saved = files_in("notes").values()
+    for at in 0..messages.size {
+      expect is_garbled or saved.any(bytes => bytes.contains("Subject: Dish {at}"))
+    }
+  })
+}

@@ -122,3 +122,44 @@ test "a file is read whole unless it's a mailbox of several" (lines: List<Line>,
     expect read_single(() => chunks.pop()) == file.bytes
   }
 }
+
+table Word | text: Str {
+  name     | "ann"
+  address  | "<ann@example.com>"
+  accented | "Zoë"
+  weekday  | "Tue"
+  month    | "Jan"
+  day      | " 5"
+  time     | "10:00:00"
+  zone     | "+01:00"
+}
+
+test "a line with no year begins a message just if it has a date in a row, and a field follows" (
+  before: List<Word>,
+  after: List<Word>,
+  left_out: u8,
+  has_mark: Bool,
+  chunk_size: ChunkSize,
+) {
+  date: List<Word> = [:weekday, :month, :day, :time]
+  var middle = copy date
+  if left_out < 4 { _ = middle.remove(Int(left_out)) }
+  words = before + middle + after
+  is_dated = List.filled_by(words.size, at => words[at..].starts_with(date)).has(true)
+  line = "{if has_mark { "\u{feff}" } else { "" }}From {words.map(word => word.text).join(" ")}\n"
+
+  fields: List<Text> = ["A: b\n", "Return-Path:<a@b>\n", "X_Keys:\r\n", "To:\tAnn\n"]
+  others: List<Text> = ["\nA: b\n", "it was: fine\n", "https://example.com/\n", "12:30 lunch\n", ""]
+  for next in fields + others {
+    file = "{from_line}A: b\n{line}{next}"
+    if is_dated and fields.has(next) {
+      expect split(file, chunk_size) == ["A: b\n", next]
+      expect split(line + next, chunk_size) == [next]
+      expect has_several(line + next + line + next)
+    } else {
+      expect split(file, chunk_size) == ["A: b\n{line}{next}"]
+      expect split(line + next, chunk_size) fails NotMailbox {}
+      expect not has_several(file)
+    }
+  }
+}
