@@ -98,9 +98,13 @@
   line, one empty line at its end, and one `>` from each line that begins `>From `, `>>From ` and so
   on. Messages that are flagged as deleted are exported too.
 - A `From ` line has one sender and then only a date: a weekday, month, day, time and year in any
-  order, and maybe a zone. So "From 10:00 on 4 January 2027" and "From ann@example.com" are prose,
-  and a file that begins with one isn't a mailbox. Some versions of Thunderbird write just `From `
-  or `From -`, which counts if a header field follows.
+  order, and maybe a zone. If a header field follows it directly, it may have any other words, so
+  long as it has a weekday, month, day and time in a row, in that order. So "From 10:00 on 4 January
+  2027" and "From ann@example.com" are prose, and a file that begins with one isn't a mailbox. A
+  byte order mark before any `From ` line is ignored.
+- The field after such a line needs a letter in its name, and can't be a web address. Some versions
+  of Thunderbird write just `From ` or `From -`, which counts if a field follows that has a space
+  after its colon, and only letters, digits and `-` in its name.
 - A mailbox's message is exported from its first copy. Later ones get no folder, name or row in the
   index, but count as messages and have places. Skipping one isn't a failure.
 - Copies have the same Message-ID, Subject, From, To and Date, and the same text, files and damage

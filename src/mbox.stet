@@ -34,7 +34,7 @@ pub fn read_single<E>(source: fn() -> List<u8>? fails E) -> List<u8> {
 
 // Whether `read_single` would refuse this file.
 pub fn has_several(file: [u8]) -> Bool {
-  if not file.starts_with("From ") { return false }
+  if after_from(file) is none { return false }
 
   var chunk: List<u8>? = copy file
   _ = read_single(() => chunk.take()) catch _ { return true }
@@ -69,10 +69,10 @@ fn Reader.next_entry<E>(edit self, source: fn() -> List<u8>? fails E) -> List<u8
 
 fn Reader.has_from_line_at<E>(edit self, start: Size, source: fn() -> List<u8>? fails E) -> Bool {
   end = @end_of_line(start, source)
-  if not @unread[start..end].starts_with("From ") { return false }
+  if after_from(@unread[start..end]) is none { return false }
 
   next_end = @end_of_line(end, source)
-  begins_message(@unread[start + "From ".size..end], @unread[end..next_end])
+  is_from_line(@unread[start..end], @unread[end..next_end])
 }
 
 // Reads until it has the line that begins at `start`, and returns the offset after that line.
@@ -106,11 +106,21 @@ fn message_in(entry: [u8]) -> List<u8> {
   message
 }
 
-// Tells a From line from prose, given what follows its "From ".
-fn begins_message(rest: [u8], next_line: [u8]) -> Bool {
-  // Some versions of Thunderbird write no sender and no date.
-  if rest.trim() is [] | ['-'] { return is_field(next_line) }
+// Mailboxes that were joined may each have begun with a byte order mark.
+fn after_from(line: [u8]) -> [u8]? {
+  (line.strip_prefix("\u{feff}") else line).strip_prefix("From ")
+}
 
+// Tells a From line from prose.
+fn is_from_line(line: [u8], next_line: [u8]) -> Bool {
+  rest = after_from(line) else return false
+
+  // Some versions of Thunderbird write no sender and no date.
+  if rest.trim() is [] | ['-'] { return is_usual_field(next_line) }
+  is_sender_and_date(rest) or has_date_in_a_row(rest) and is_field(next_line)
+}
+
+fn is_sender_and_date(rest: [u8]) -> Bool {
   // A sender may have spaces between its quotes.
   unquoted = if rest.starts_with("\"") { rest.cut_last('"').1 else rest } else { rest }
   (_, some(date)) = unquoted.cut(' ') else return false
@@ -124,12 +134,31 @@ fn begins_message(rest: [u8], next_line: [u8]) -> Bool {
   kinds.size == DateWord.all.size - 1
 }
 
+fn has_date_in_a_row(rest: [u8]) -> Bool {
+  var latest: [DateWord?; 4] = [none; 4]
+  for word in rest.words() {
+    latest = [latest[1], latest[2], latest[3], kind_of(word.utf8_lossy())]
+    if latest is [some(:weekday), some(:month), some(:day), some(:time)] { return true }
+  }
+
+  false
+}
+
+// RFC 5322 would also take a time or a web address for a field.
 fn is_field(line: [u8]) -> Bool {
+  (name, some(value)) = line.cut(':') else return false
+  name.all(byte => byte is '!'..='~')
+    and name.any(byte => byte.is_letter())
+    and not value.starts_with("//")
+}
+
+// This is stricter, for a From line that has nothing else to be known by.
+fn is_usual_field(line: [u8]) -> Bool {
   (name, some(_)) = line.cut_bytes(": ") else return false
   not name.is_empty() and name.all(byte => byte.is_letter() or byte.is_digit() or byte == '-')
 }
 
-// A From line's date has one each of these, in any order, except that zones are optional.
+// A whole date has one each of these, in any order, except that zones are optional.
 type DateWord = weekday | month | day | time | year | zone
 
 fn kind_of(word: Str) -> DateWord? {

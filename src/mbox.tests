@@ -15,13 +15,13 @@ fn split(file: [u8], chunk_size: Int = 1000) -> List<Text> {
 
 test "an empty file has no messages, and any other has to begin with a From line" {
   expect split("") == []
-  start = each("\n", "From: Ann\n", "From here on\n", ">", " ", "\u{feff}")
+  start = each("\n", "From: Ann\n", "From here on\n", ">", " ", "\u{feff}\n")
   expect split(start + mailbox_of(["A: b\n"])) fails NotMailbox {}
   expect split(mailbox_of(["A: b\n"]).replace("\n", "\r")) fails NotMailbox {}
 }
 
 test "a message follows each From line that mail programs write" {
-  line = each(
+  line = each("", "\u{feff}") + each(
     "From ann@example.com Mon Jan  4 10:00:00 2027",
     "From - Mon Jan 04 10:00:00 2027",
     "From - Mon, 04 Jan 2027 10:00:00 GMT",
@@ -44,11 +44,7 @@ test "prose begins no message, even if a field follows it" {
     "From here on",
     "From 10:00 to 12:00 on 4 January 2027 we're closed",
     "From 10:00 on Mon 4 Jan 2027",
-    "From Mon Jan  4 10:00:00 2027",
     "From Monday, 4 January 2027 at 9:05 p.m.",
-    "From Ann Mon Jan  4 10:00:00 2027 onward",
-    "From what I saw on Mon Jan  4 10:00:00 2027",
-    `From the "news" Mon Jan  4 10:00:00 2027`,
     "From ann@example.com",
     "From - the team",
     "from ann@example.com Mon Jan  4 10:00:00 2027",
@@ -57,6 +53,19 @@ test "prose begins no message, even if a field follows it" {
 
   source = "A: b\n\nHello\n\n{line}\nSubject: Soup\n"
   expect split(mailbox_of([source])) == [source]
+}
+
+test "a line with a date and other words is prose, unless a field follows it" {
+  line = each(
+    "From Mon Jan  4 10:00:00 2027",
+    "From Ann Mon Jan  4 10:00:00 2027 onward",
+    "From what I saw on Mon Jan  4 10:00:00 2027",
+    `From the "news" Mon Jan  4 10:00:00 2027`,
+  )
+
+  source = "A: b\n\nHello\n\n{line}\nit was fine.\n"
+  expect split(mailbox_of([source])) == [source]
+  expect split("{from_line}A: 1\n\n{line}\nA: 2\n") == ["A: 1\n", "A: 2\n"]
 }
 
 test "a From with nothing after it is prose, unless a field follows it" {
