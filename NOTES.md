@@ -74,6 +74,9 @@
   Attachments are saved as they came: the references in them aren't rewritten.
 - A message with no HTML is exported from its plain text. Several bodies are joined in order. If
   none is HTML, an HTML attachment that has no file name is added to them.
+- Whatever follows a multipart message's outermost closing boundary, or the `end` line of a message
+  that's uuencoded as a whole, is the last of the note's text, unless it's only white space. It's
+  plain text in UTF-8 or Windows-1252, isn't decoded further, and counts when copies are compared.
 - The note is UTF-8, and its title is the subject. It tells the browser to run no scripts, send no
   forms and load nothing but local pictures, so linked style sheets and fonts aren't used.
 - A note shows whichever of Subject, From, To and Date its message has above its text, decoded and

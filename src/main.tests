@@ -887,17 +887,19 @@ test "what follows the closing boundary ends the note, and tells it from a copy"
   })
 }
 
-// The ways that a message can end. BOUNDARY stands for one of its own.
+// BOUNDARY stands for one that no other message has, since a repeated one is reported as damage.
+fn bounded(part: Str) -> Text {
+  "Content-Type: multipart/mixed; boundary=BOUNDARY\n\n--BOUNDARY\n{part}\n--BOUNDARY--\n"
+}
+
+// The ways that a message can end.
 table Ending | source: Text {
   text       | "\nSoup\n"
   markup     | html("<html><p>Soup</html>\n")
-  parts      | "Content-Type: multipart/mixed; boundary=BOUNDARY\n\n--BOUNDARY\n\nSoup\n--BOUNDARY--\n"
-  nested
-    | "Content-Type: multipart/related; boundary=BOUNDARY\n\n--BOUNDARY\n"
-      + multipart("alternative", [html("<script>")])
-      + "--BOUNDARY-- \n"
+  parts      | bounded("\nSoup")
+  nested     | bounded(multipart("alternative", [html("<script>")]))
   no_parts   | "Content-Type: multipart/mixed; boundary=BOUNDARY\n\n--BOUNDARY--\n"
-  attached   | "Content-Type: message/rfc822\n\n" + multipart("mixed", [html("Soup")])
+  attached   | "Content-Type: message/rfc822\n\n" + bounded(html("Soup"))
   uuencoded  | "Content-Transfer-Encoding: x-uuencode\n\nbegin 644 a\n#04)#\n`\nend\n"
   base64     | "Content-Transfer-Encoding: base64\n\nQUJD\n"
 }

@@ -78,7 +78,44 @@ pub fn parse(source: [u8]) -> Message {
   }
 
   for part in attachments { mail.add_images_within(part, 1) }
+
+  // In a mailbox, this may be a whole message whose From line wasn't recognized.
+  rest = epilogue_of(root)
+  if not rest.trim().is_empty() {
+    text = mime.decode_web_page_lossy(rest, "text/plain")
+    mail.bodies.push(Body { html: plain_as_html(text), group: none })
+  }
+
   mail
+}
+
+// Returns what follows the line that closes a message's body, which the library passes over.
+fn epilogue_of(root: mime.Part) -> [u8] {
+  if not root.is_multipart {
+    is_uuencoded = root.headers.transfer_encoding() == :uuencode
+    return if is_uuencoded { after_line(root.body, "end") } else { [] }
+  }
+
+  // An inner multipart may have the same boundary, so go by where the last part ends.
+  if root.parts.last() is some(last) {
+    return root.body[last.end - root.body_start..].trim_start().cut('\n').1 else []
+  }
+
+  boundary = root.headers.param_lossy("content-type", "boundary") else return []
+  after_line(root.body, "--{boundary}--")
+}
+
+// Returns nothing if `text` has no such line.
+fn after_line(text: [u8], wanted: Str) -> [u8] {
+  from text
+
+  var rest = text
+  while rest.cut('\n') is (line, some(after)) {
+    if line.trim_end() == wanted.bytes { return after }
+    rest = after
+  }
+
+  []
 }
 
 // `Headers.get` would convert the bytes, and could make two IDs alike.
