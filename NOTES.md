@@ -20,7 +20,8 @@
 6. No `<link>` in my note names anything outside its folder, whatever its `rel`.
 7. Every message in my mailbox is saved exactly once, as a note that the index links to or as an
    unreadable message that the report lists. A note stands for its message's copies too, but never
-   for a different message.
+   for a different message. None vanishes without a warning: one whose `From ` line isn't recognized
+   is saved as the end of the message before it, or else that one is reported as damaged.
 8. A note never shows a picture from another message of the mailbox.
 9. No subject can hide a folder, put one outside FOLDER, or make two notes share one.
 10. A message that was delivered twice gets one note.
@@ -77,6 +78,8 @@
 - Whatever follows a multipart message's outermost closing boundary, or the `end` line of a message
   that's uuencoded as a whole, is the last of the note's text, unless it's only white space. It's
   plain text in UTF-8 or Windows-1252, isn't decoded further, and counts when copies are compared.
+- It's damage if HTML that's dropped, as in a script, has a line that begins `From ` and is followed
+  by a header field. That may be a message whose `From ` line wasn't recognized.
 - The note is UTF-8, and its title is the subject. It tells the browser to run no scripts, send no
   forms and load nothing but local pictures, so linked style sheets and fonts aren't used.
 - A note shows whichever of Subject, From, To and Date its message has above its text, decoded and

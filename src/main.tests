@@ -904,13 +904,13 @@ table Ending | source: Text {
   base64     | "Content-Transfer-Encoding: base64\n\nQUJD\n"
 }
 
-table Separator | line: Str                                 | is_known: Bool {
+table Separator | line: Str                                       | is_known: Bool {
   usual         | "From ann@example.com Mon Jan  4 10:00:00 2027" | true
   mailman       | "From ann at example.com  Tue Jan  5 10:00:00 2027" | true
-  marked        | "\u{feff}From - Mon Jan 04 2027 10:00:00" | true
-  dateless      | "From ann@example.com"                    | false
-  foreign       | "From ann Di 5. Jan 10:00:00 2027"        | false
-  absent        | ""                                        | false
+  marked        | "\u{feff}From - Mon Jan 04 2027 10:00:00"       | true
+  dateless      | "From ann@example.com"                          | false
+  foreign       | "From ann Di 5. Jan 10:00:00 2027"              | false
+  slashed       | "From ann 5/1/2027"                             | false
 }
 
 type Sequence = List<(Separator, Ending)> where it.size <= 5
@@ -921,23 +921,35 @@ test "whatever parts two messages, neither vanishes without a warning" (
   has_cr: Bool,
 ) with scenarios {
   messages = [(Separator.usual, first)] + rest
-  var contents = "", found = first, is_garbled = false
+  var contents = "", found = first, is_in_script = false, is_unreadable = false
+  var has_second_begin = false  // which is damage in a uuencoded body
   for at, (separator, ending) in messages {
     contents.add("{separator.line}\nSubject: Dish {at}\n")
     contents.add(ending.source.replace("BOUNDARY", "b{at}x") + "\n")
 
-    // A message that's missed is read as the end of the last that was found.
-    if separator.is_known { found = ending } else if found == :base64 { is_garbled = true }
+    // A message that's missed is read as the end of the last that was found. Only Base64 can't
+    // keep it, or a script that's open in HTML and has a tag in it.
+    if separator.is_known {
+      found = ending
+      is_in_script = false
+    } else {
+      if found == :base64 or is_in_script and ending.source.has('<') { is_unreadable = true }
+      if found == :markup and ending == :nested { is_in_script = true }
+      if found == :uuencoded and ending == :uuencoded { has_second_begin = true }
+    }
   }
 
   with_tool(() => {
     outcome = export_mbox(if has_cr { contents.replace("\n", "\r\n") } else { contents })
-    expect outcome.exit_code == if is_garbled { 1 } else { 0 }
     expect outcome.stdout.starts_with("Saved {messages.count(pair => pair.0.is_known)} note")
 
     saved = files_in("notes").values()
+    var is_lost = false
     for at in 0..messages.size {
-      expect is_garbled or saved.any(bytes => bytes.contains("Subject: Dish {at}"))
+      if not saved.any(bytes => bytes.contains("Subject: Dish {at}")) { is_lost = true }
     }
+
+    expect outcome.exit_code == if is_lost or has_second_begin { 1 } else { 0 }
+    expect is_lost == is_unreadable
   })
 }

@@ -41,6 +41,18 @@ pub fn has_several(file: [u8]) -> Bool {
   false
 }
 
+// Counts the lines that begin "From " and are followed by a field. In a message's text, each may
+// begin another message that wasn't recognized.
+pub fn count_possible_starts(text: [u8]) -> Int {
+  var count = 0, follows_from = false
+  for line in text.split('\n') {
+    if follows_from and is_usual_field(line) { count += 1 }
+    follows_from = after_from(line) is not none
+  }
+
+  count
+}
+
 pub type Reader { unread: List<u8> = [], has_all: Bool = false }
 
 // Fails unless the file is empty or begins with a From line.
@@ -152,7 +164,7 @@ fn is_field(line: [u8]) -> Bool {
     and not value.starts_with("//")
 }
 
-// This is stricter, for a From line that has nothing else to be known by.
+// This is stricter, for a From line that has no date to be known by.
 fn is_usual_field(line: [u8]) -> Bool {
   (name, some(_)) = line.cut_bytes(": ") else return false
   not name.is_empty() and name.all(byte => byte.is_letter() or byte.is_digit() or byte == '-')

@@ -1,6 +1,7 @@
 // Decides everything that a note's folder holds, without touching the disk.
 import markup
 import ./links { Links }
+import ./mbox
 import ./message { Message }
 import ./page
 import ./report
@@ -11,15 +12,19 @@ pub fn from_message(mail: Message) -> Note {
   claim result.links.holds(mail.parts)
   claim report.lists_all(result.report, result.links)
 
-  var linked = Links.new(mail.parts), sections = List<Text>()
+  var linked = Links.new(mail.parts), sections = List<Text>(), damage = copy mail.damage
   for body in mail.bodies {
-    sections.push(page.rewrite(body.html, found => linked.resolve(found, body.group)))
+    section = page.rewrite(body.html, found => linked.resolve(found, body.group))
+    if may_drop_message(body.html, section) {
+      damage.push_unique("the text: what may be another message is in markup that's left out")
+    }
+
+    sections.push(section)
   }
 
   attachments = linked.parts.filter(part => part.is_attachment()).map(part => part.name)
   if not attachments.is_empty() { sections.push(attachment_list(attachments).into_text()) }
 
-  var damage = copy mail.damage
   for at, part in mail.parts {
     if part.damage is some(problem) { damage.push("{linked.parts[at].name}: {problem}") }
   }
@@ -30,6 +35,13 @@ pub fn from_message(mail: Message) -> Note {
     is_damaged: not damage.is_empty(),
     links: linked,
   }
+}
+
+// A message whose From line was missed is read as the end of the HTML before it. If that left a
+// script or a tag open, rewriting drops the message.
+fn may_drop_message(source: Str, rewritten: Str) -> Bool {
+  starts = mbox.count_possible_starts(source)
+  starts > 0 and mbox.count_possible_starts(rewritten) < starts
 }
 
 // Each line has a style of its own, so that it can be read whatever the message's styles are.

@@ -523,3 +523,14 @@ test "no damage to a message makes the export panic" (position: u16, new_byte: u
 
   expect from_message(mail).links.parts.size == mail.parts.size
 }
+
+test "a missed message that HTML would drop is reported as damage" {
+  (opening, is_dropped) =
+    each(("<script>", true), ("<iframe>", true), (`<a id="`, true), ("", false))
+  exported =
+    from_message(message.parse(html("Soup{opening}\n\nFrom ann\nSubject: Two\n\n<p>Leeks")))
+  expect exported.page.contains("Subject: Two") == not is_dropped
+  expect exported.is_damaged == is_dropped
+  expect exported.report.contains("may be another message") == is_dropped
+  expect not export([html("Soup{opening}\n\nFrom our shop <img\nstyle=a:b src=cid:a>")]).is_damaged
+}
