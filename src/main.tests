@@ -953,3 +953,26 @@ test "whatever parts two messages, neither vanishes without a warning" (
     expect is_lost == is_unreadable
   })
 }
+
+test "a script that closes itself doesn't leave the note blank" with scenarios {
+  markup = `<html><head><script src="x"/><title/><style/></head><body><textarea/>`
+    + `<iframe src="https://example.com/v"/><p>Two leeks <img src="cid:a"></body></html>`
+  leek = "Content-Type: image/png; name=leek.png\nContent-ID: <a>\n{pixel}"
+  with_tool(() => {
+    expect run_command("- note", "Subject: Soup\n" + multipart("related", [html(markup), leek]))
+      == CommandResult {
+        stdout: """
+          Saved note.html with 1 inline image.
+
+          Images from outside the message, which weren't fetched:
+            missing-1.svg stands for "https://example.com/v"
+
+          """,
+      }
+
+    expect body_of("note")
+      == "<title>Soup</title>\n<script src=\"x\"/></script><title/></title><style/></style></head>"
+        + "<body>{heading_of(["Subject: Soup"])}<textarea/></textarea>"
+        + `<iframe src="missing-1.svg"/></iframe><p>Two leeks <img src="leek.png"></body></html>`
+  })
+}
