@@ -51,6 +51,9 @@
   element that's left open hides the list of attachments too, though the report still has it.
 - A `<` before a letter is escaped unless it begins a tag, even in a comment or a value. Text that
   has one is dropped if it's never shown, as in a script. A `<plaintext>` becomes a `<pre>`.
+- An element whose contents a browser doesn't read as markup is empty if its tag closes itself, as
+  `<script src="x"/>` does. That includes `<noscript/>`. What follows is shown, even if an end tag
+  comes later. The slash in `<script src=x/>` is part of the address, and closes nothing.
 - A style sheet in SVG ends at the first tag inside it, and may lose its `<!-- -->` comments.
 - A picture in a `data:` address is saved as a file too, named `embedded`.
 - Links to the web that I click are kept. A link to a missing `cid:` part goes to a placeholder.

@@ -388,6 +388,8 @@ table Scrap   | text: Str {
   noframes    | "<noframes>"
   xmp         | "<xmp>"
   plaintext   | "<plaintext>"
+  self_closed | "<iframe/>"
+  no_text     | "<plaintext/>"
   url         | "url("
   svg_end     | "</svg>"
   svg_html    | "<foreignObject>"

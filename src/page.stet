@@ -5,6 +5,7 @@ import html/editing
 import html/scan
 import ./css
 import ./reference { Purpose, Reference, Target }
+import ./self_closing
 import ./srcset
 import ./stray_tags
 
@@ -85,10 +86,20 @@ fn with_drawings_closed(take section: Text) -> Text {
 // Asks `relink` about each reference, in order. If it returns a file, the reference is pointed at
 // that. Most tags that don't change stay as they were written, apart from stray tags inside them.
 pub fn rewrite(source: Str, relink: fn(Reference) -> Target?) -> Text {
+  spans = editing.spans_of(source)
+  if not spans.any(span => span.token is :start(tag) and self_closing.needs_end_tag(tag)) {
+    return rewrite_spans(source, spans, relink)
+  }
+
+  ended = self_closing.with_end_tags(source)
+  rewrite_spans(ended, editing.spans_of(ended), relink)
+}
+
+fn rewrite_spans(source: Str, spans: [editing.Span], relink: fn(Reference) -> Target?) -> Text {
   var page = "", style: html.Tag? = none  // the start tag of the style element that's open
   var sheet = ""                          // what has been read of that element
   var parent = ""                         // the HTML element that the span before this one started
-  for span in editing.spans_of(source) {
+  for span in spans {
     written = source[span.lo..span.hi]
     if style is some(tag) and span.token is :start(_) | :end(_) {
       page.add(rewrite_sheet(replace(edit sheet, ""), tag.foreign, relink))

@@ -107,8 +107,12 @@ test "a style sheet in SVG is read whole, and ends at the first tag" {
 }
 
 test "a style sheet that was cut short is rewritten" {
-  opening = each("<style>", "<style/>", "<svg><style>")
+  opening = each("<style>", "<svg><style>")
   expect marked("{opening}mask:url(cid:a)") == "{opening}mask:url(backdrop-a)"
+}
+
+test "a style element that closes itself has no sheet" {
+  expect marked("<style/>mask:url(cid:a)") == "<style/></style>mask:url(cid:a)"
 }
 
 test "attributes that would break the note are removed" {
