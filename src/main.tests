@@ -976,3 +976,14 @@ test "a script that closes itself doesn't leave the note blank" with scenarios {
         + `<iframe src="missing-1.svg"/></iframe><p>Two leeks <img src="leek.png"></body></html>`
   })
 }
+
+test "text that only looks like a uuencoded file stays in the note" with scenarios {
+  text = "begin 0700 Monday\nLUNCH 12:00-12:30\nend\n"
+  with_tool(() => {
+    expect run_command("- note", "Subject: My shift\n\n{text}") == CommandResult {
+      stdout: "Saved note.html with 0 inline images.\n\nOther attachments:\n  Monday\n",
+    }
+
+    expect body_of("note") is some(body) and body.contains(">{text}</div>")
+  })
+}
