@@ -1,4 +1,5 @@
 import codec
+import html as tokenizer
 import ./samples { file, html, multipart, plain, png }
 
 fn bodies(source: [u8]) -> List<Text> { parse(source).bodies.map(body => body.html) }
@@ -506,5 +507,63 @@ test "a message that's cut short has nothing after its last part" {
   for size in "Content-Type: multipart/mixed; boundary=mixed\n\n--mixed\n".size..source.size {
     (root, _) = mime.parse(source[..size], limits)
     expect parse(source[..size]).bodies.size == root.body_parts("text/html").size
+  }
+}
+
+// A block's line promises some bytes, and may lack some of the characters that they take.
+data BlockLine { promised: Promised, lacking: Lacking }
+type Promised = Int where 1 <= it <= 45
+type Lacking = Int where 0 <= it <= 3
+type BlockLines = List<BlockLine> where it.size <= 3
+type Passage = words | empty_line | block(BlockLines, Ending)
+type Passages = List<Passage> where it.size <= 6
+
+table Ending | text: Str {
+  usual      | "`\nend\n"
+  spaced     | " \nend \n"
+  trimmed    | "\nend\n"
+  abrupt     | "end\n"
+}
+
+fn BlockLine.text(self) -> Text {
+  "{Char(u8(' ' + @promised))}{"A".repeat(@promised.ceil_div(3) * 4 - @lacking)}\n"
+}
+
+test "a plain text loses only its whole uuencoded blocks, and every block is saved" (
+  passages: Passages,
+  has_cr: Bool,
+) {
+  var text = "", kept = "", names = List<Text>()
+  for at, passage in passages {
+    written: Text = match passage {
+      :words => "Soup {at}\n"
+      :empty_line => "\n"
+      :block(lines, ending) =>
+        "begin 644 {at}.bin\n{lines.map(line => line.text()).join("")}{ending.text}"
+    }
+
+    text.add(written)
+    if passage is :block(lines, _) {
+      names.push("{at}.bin")
+      if lines.all(line => line.lacking == 0) { continue }
+    }
+
+    kept.add(written)
+  }
+
+  sources: List<Text> = [
+    plain(text),
+    multipart("mixed", [plain(""), multipart("related", [plain(text)])]),
+    multipart("alternative", [plain(text), "Content-Type: text/calendar\n\n"]),
+    "Content-Type: text/plain; name=text.txt\n\n{text}",
+  ]
+
+  for source in sources {
+    mail = parse(if has_cr { source.replace("\n", "\r\n") } else { source })
+    expect mail.parts.map(part => part.wanted_name).filter(name => name.ends_with(".bin")) == names
+
+    shown = mail.bodies.map(body => body.html.cut('>').1.map(rest => rest.trim_suffix("</div>")))
+    expect shown.map(each_one => tokenizer.unescape(each_one else "")).join("\n").words().list()
+      == kept.words().list()
   }
 }
