@@ -100,6 +100,9 @@
   and the report gives the name. Any other guess is damage only if some bytes can't be read.
 - `unknown-8bit`, `unknown` and `x-unknown` are character sets that aren't known. A `<meta>` in the
   body, a byte order mark or an XML declaration doesn't make up for one.
+- A block that's uuencoded in a plain text is saved as a file. If any of its lines is shorter than
+  its first character promises, at four characters for each three bytes or part of three, the block
+  also stays in the text. That isn't damage.
 - A message is refused if a plain text's header, counted once for each file that's uuencoded in it,
   is over 100 times that text's size with its header. It would take too much memory.
 - Encoded messages that are nested in each other may take their size in memory at each level.

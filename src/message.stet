@@ -3,6 +3,7 @@ import system
 import extra/mime
 import ./cid
 import ./formats
+import ./short_blocks
 
 pub data Message {
   subject: Text?,
@@ -62,12 +63,14 @@ pub fn parse(source: [u8]) -> Message {
   find_groups(root, none, edit groups)
 
   for problem in problems { mail.damage.push("{problem}") }
-  texts = root.body_parts("text/html")
-  for part in texts { mail.add_body(part, groups.get(part.start)) }
+  var lacks_html = true
+  short_blocks.for_each_text(root, part => {
+    mail.add_body(part, groups.get(part.start))
+    if is_html(part) { lacks_html = false }
+  })
 
   // The message's own parts come first, so that they win if an attached message repeats an ID.
   attachments = root.attachments()
-  lacks_html = not texts.any(part => is_html(part))
   for part in attachments {
     // Some senders put their HTML where the standard doesn't count it as the message's text.
     if lacks_html and is_html(part) and part.headers.file_name() is none {

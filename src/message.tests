@@ -567,3 +567,15 @@ test "a plain text loses only its whole uuencoded blocks, and every block is sav
       == kept.words().list()
   }
 }
+
+test "a block with a short line stays in its place, in one piece with the text around it" {
+  (before, after) = ("Soup\n\nbegin 0700 Monday\n12:00 LUNCH\n15:00 HQ\nend\n\nTea\n", "Cake")
+  source = multipart("mixed", ["\n{before}begin 644 a\n#04)#\n`\nend\n{after}", html("Pie")])
+  expect bodies(source) == [plain_as_html(before), plain_as_html(after), "Pie"]
+  expect part_names(source) == ["Monday", "a"] and parse(source).damage == []
+}
+
+test "such a block doesn't bring in a plain version that isn't shown" {
+  source = multipart("alternative", [plain("begin 0700 Monday\nLUNCH\nend\n"), html("Soup")])
+  expect bodies(source) == ["Soup"] and part_names(source) == ["Monday"]
+}
