@@ -536,3 +536,12 @@ test "a missed message that HTML would drop is reported as damage" {
   expect exported.report.contains("may be another message") == is_dropped
   expect not export([html("Soup{opening}\n\nFrom our shop <img\nstyle=a:b src=cid:a>")]).is_damaged
 }
+
+test "HTML in a nested multipart/related shows the picture of the one around it" {
+  leek = multipart("related", [html(`Leek <img src="cid:1">`), png("1", "leek.png", "L")])
+  inner = multipart("related", [html(`Beet <img src="cid:1">`)]).replace("-related", "-c")
+  beet = multipart("related", [inner.replace("=related", "=c"), png("1", "beet.png", "B")])
+  exported = from_message(message.parse(multipart("mixed", [leek, beet])))
+  expect exported.body() == "Leek <img src=\"leek.png\">\n<hr>\nBeet <img src=\"beet.png\">"
+  expect exported.report == "Saved note.html with 2 inline images.\n"
+}
