@@ -545,3 +545,85 @@ test "HTML in a nested multipart/related shows the picture of the one around it"
   expect exported.body() == "Leek <img src=\"leek.png\">\n<hr>\nBeet <img src=\"beet.png\">"
   expect exported.report == "Saved note.html with 2 inline images.\n"
 }
+
+// A message's structure. Every text refers to one ID, which every picture has.
+type Shape = text | picture | related(List<Shape>) | mixed(List<Shape>)
+
+// A shape with its parts numbered. `own` has the pictures that are in no multipart/related below
+// it, and `nested` has the rest, with each multipart/related's own before those nested in it.
+data Tree {
+  source: Text,
+  own: List<Int> = [],
+  nested: List<Int> = [],
+  texts: List<(Int, Int?)> = [],  // each with the picture that it shows, if that's been found
+}
+
+fn grow(shape: Shape, edit count: Int) -> Tree {
+  count += 1
+  number = count
+  match shape {
+    :text => Tree { source: html("Dish {number}<img src=cid:a>"), texts: [(number, none)] }
+    :picture => Tree { source: png("a", "{number}.png", "A"), own: [number] }
+    :mixed(shapes) => grow_multipart("mixed", shapes, edit count)
+    :related(shapes) => {
+      tree = grow_multipart("related", shapes, edit count)
+      pictures = tree.own + tree.nested
+      texts = tree.texts.map(((text, shown)) => (text, shown else pictures.first()))
+      Tree { source: tree.source, nested: pictures, texts }
+    }
+  }
+}
+
+fn grow_multipart(kind: Str, shapes: [Shape], edit count: Int) -> Tree {
+  boundary = "b{count}x"
+  var tree = Tree { source: "Content-Type: multipart/{kind}; boundary={boundary}\n\n" }
+  for shape in shapes {
+    inner = grow(shape, edit count)
+    tree.source.add("--{boundary}\n{inner.source}\n")
+    tree.own += inner.own
+    tree.nested += inner.nested
+    tree.texts += inner.texts
+  }
+
+  tree.source.add("--{boundary}--\n")
+  tree
+}
+
+type Sibling = picture | bundle | other_body | deep_bundle | picture_after_bundle
+type Siblings = List<Sibling> where it.size <= 3
+
+fn Sibling.shape(self) -> Shape {
+  match self {
+    :picture => :picture
+    :bundle => :related([:picture])
+    :other_body => :related([:text, :picture])
+    :deep_bundle => :related([:mixed([:related([:picture])])])
+    :picture_after_bundle => :related([:related([:text, :picture]), :picture])
+  }
+}
+
+// Each puts what's been built so far in a multipart: first if it's related, or else between others.
+type Layer = related(Siblings) | mixed(Siblings, Siblings)
+type Layers = List<Layer> where it.size <= 5
+
+test "however parts are nested, a text shows the nearest picture with its ID" (layers: Layers) {
+  var shape = Shape.text
+  for layer in layers {
+    shape = match layer {
+      :related(after) => :related([shape] + after.map(sibling => sibling.shape()))
+      :mixed(before, after) => :mixed(
+        before.map(sibling => sibling.shape()) + [shape] + after.map(sibling => sibling.shape())
+      )
+    }
+  }
+
+  var count = 0
+  tree = grow(shape, edit count)
+  page = from_message(message.parse(tree.source)).page
+  for (text, nearest) in tree.texts {
+    // A text that isn't first in its multipart/related is an attachment.
+    (_, some(rest)) = page.cut_text("Dish {text}<") else continue
+    shown = nearest else (tree.own + tree.nested).min()
+    expect rest.starts_with("img src=\"{shown.map(at => "{at}.png") else "missing-1.svg"}\">")
+  }
+}
