@@ -35,9 +35,10 @@
   `%` that doesn't begin an escape. Space around an address and line breaks in it are ignored, and
   so are comments around a Content-ID's brackets. If anything else is outside them, the whole field
   is the ID.
-- If several parts have one ID, the first in the same multipart/related as the HTML wins. Otherwise
-  the first of the message's own parts does, which may be another body's, and then the first in an
-  attached message.
+- If several parts have one ID, one in the nearest multipart/related around the HTML wins, and then
+  one in each around that. In each, its own parts come first, and then those of each that's nested
+  in it, in order and by the same rule. Otherwise the first of the message's own parts wins, which
+  may be another body's, and then the first in an attached message.
 - A reference can't match the Content-ID of a whole multipart, or a part's Content-Location. It gets
   a placeholder, and those pictures are attachments.
 - The note's own text isn't a part that a reference can match, unless the sender gave it a file

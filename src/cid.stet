@@ -1,7 +1,11 @@
 // Matches cid: references to Content-IDs, as RFC 2392 says. IDs are compared byte for byte.
 
-// What a reference can know a part by. `group` identifies the multipart/related that it's in.
-pub data Label { id: List<u8>?, group: Int? }
+// The multipart/related parts that are around a part, nearest first. Each is known by its offset in
+// the message, so it's less than those that are nested in it or follow it.
+pub type Groups = List<Int>
+
+// What a reference can know a part by.
+pub data Label { id: List<u8>?, groups: Groups }
 
 pub spec fn is_cid(address: [u8]) -> Bool {
   address.size >= 4
@@ -17,21 +21,30 @@ pub spec fn refers_to(address: [u8], label: Label) -> Bool {
   is_cid(address) and label.id is some(id) and id == address[4..].percent_decoded_leniently(false)
 }
 
-// Whether the part at `at` is the one that `address` means, in HTML that's in `group`. Of the parts
-// that it refers to, that's the first in the same multipart/related, or else the first of all.
-pub spec fn is_meant(labels: [Label], at: Int, address: [u8], group: Int?) -> Bool {
+// Whether the part at `at` is the one that `address` means, in HTML that's in `groups`. Of the
+// parts that it refers to, that's one in the nearest group that has any, or else the first of all.
+pub spec fn is_meant(labels: [Label], at: Int, address: [u8], groups: [Int]) -> Bool {
   0 <= at < labels.size and refers_to(address, labels[at]) and every other, label in labels {
     if refers_to(address, label) {
-      if is_related(label, group) == is_related(labels[at], group) {
-        at <= other
-      } else {
-        is_related(labels[at], group)
-      }
+      distance(labels[at], groups) <= distance(label, groups)
+        and if distance(labels[at], groups) == distance(label, groups) {
+          if distance(label, groups) < groups.size { leads(labels, at, other) } else { at <= other }
+        }
     }
   }
 }
 
-spec fn is_related(label: Label, group: Int?) -> Bool { group is not none and label.group == group }
+// How many of the groups around some HTML have to be left to reach a part.
+spec fn distance(label: Label, groups: [Int]) -> Int {
+  groups.find_where(group => label.groups.has(group)) else groups.size
+}
+
+// The order in a group: its own parts come first, and then those of each nested group, likewise.
+spec fn leads(labels: [Label], at: Int, other: Int) -> Bool {
+  labels.get(at)?.groups.first() is some(own)
+    and labels.get(other)?.groups.first() is some(others)
+    and (own < others or own == others and at <= other)
+}
 
 // Reads `text` by RFC 5322's grammar, from inside `open` comments, and returns how many are open at
 // its end. Returns none if it has anything but space outside them.
@@ -103,52 +116,71 @@ pub fn of_address(address: [u8]) -> List<u8>? {
   address[4..].percent_decode_lenient()
 }
 
-// Finds parts by their IDs. Both maps give the position of the first part that has the key.
+// Finds parts by their IDs.
 pub type Index {
   pub readonly labels: ProofOnly<List<Label>>,
-  anywhere: Map<List<u8>, Size>,
-  in_group: Map<(List<u8>, Int), Size>,
+  anywhere: Map<List<u8>, Size>,  // the position of the first part that has each ID
+
+  // The part that leads in each group, for each ID. A key has the ID's position from `anywhere`, so
+  // that a long ID isn't copied for every group around it.
+  in_group: Map<(Size, Int), Size>,
 }
   claim every id, at in @anywhere { at < @labels.size and @labels[at].id == id }
-  claim every key, at in @in_group {
-    at < @labels.size and @labels[at].id == key.0 and @labels[at].group == key.1
-  }
   claim every at, label in @labels {
     if label.id is some(id) { @anywhere.get(id) is some(first) and first <= at }
   }
+  claim has_only_members(@in_group, @labels)
   claim every at, label in @labels {
-    if label.id is some(id) and label.group is some(group) {
-      @in_group.get((id, group)) is some(first) and first <= at
+    if label.id is some(id) and @anywhere.get(id) is some(first) {
+      every group in label.groups {
+        @in_group.get((first, group)) is some(leader) and leads(@labels, leader, at)
+      }
     }
   }
+
+// Whether each entry is a part that has its key's ID, and is in its key's group.
+spec fn has_only_members(in_group: Map<(Size, Int), Size>, labels: [Label]) -> Bool {
+  every key, at in in_group {
+    at < labels.size
+      and key.0 < labels.size
+      and labels[at].id == labels[key.0].id
+      and labels[at].groups.has(key.1)
+  }
+}
 
 pub fn Index.new(labels: [Label]) -> Index {
   claim result.labels == labels
 
-  var anywhere = Map<List<u8>, Size>(), in_group = Map<(List<u8>, Int), Size>()
+  var anywhere = Map<List<u8>, Size>(), in_group = Map<(Size, Int), Size>()
   for at, label in labels {
-    invariant every id, first in anywhere { first < at and labels[first].id == id }
-    invariant every key, first in in_group {
-      first < at and labels[first].id == key.0 and labels[first].group == key.1
-    }
-
     id = label.id else continue
     if not anywhere.has(id) { anywhere[id] = at }
-    if label.group is some(group) and not in_group.has((id, group)) { in_group[(id, group)] = at }
+    first = anywhere.get(id) else panic("it was just added")
+    for group in label.groups {
+      key = (first, group)
+      if in_group.get(key) is some(leader) and labels[leader].groups[0] <= label.groups[0] {
+        continue
+      }
+
+      in_group[key] = at
+    }
   }
 
   Index { labels: proof_only(labels), anywhere, in_group }
 }
 
-// Returns the position of the part that `address` refers to, from HTML that's in `group`. IDs
+// Returns the position of the part that `address` refers to, from HTML that's in `groups`. IDs
 // should be unique, but a message that was put together from several may repeat them.
-pub fn Index.find(self, address: [u8], group: Int?) -> Size? {
-  claim if result is some(at) { is_meant(@labels, at, address, group) }
+pub fn Index.find(self, address: [u8], groups: [Int]) -> Size? {
+  claim if result is some(at) { is_meant(@labels, at, address, groups) }
   claim if result is none {
     every label in @labels { not refers_to(address, label) }
   }
 
-  id = try of_address(address)
-  if group is some(related) and @in_group.get((id, related)) is some(at) { return at }
-  @anywhere.get(id)
+  first = try @anywhere.get(try of_address(address))
+  for group in groups {
+    if @in_group.get((first, group)) is some(at) { return at }
+  }
+
+  first
 }

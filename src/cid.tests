@@ -1,5 +1,5 @@
 fn matches(address: Str, field: Str) -> Bool {
-  Index.new([Label { id: copy of_field(field), group: none }]).find(address, none) == 0
+  Index.new([Label { id: copy of_field(field), groups: [] }]).find(address, []) == 0
 }
 
 test "brackets are removed and escapes are decoded" {
@@ -32,25 +32,33 @@ test "nothing else matches" {
   expect not matches(each("a@b", "mid:a@b", "cid://a@b", "cid:<a@b>", "cid:a%2540b"), "<a@b>")
   expect not matches("cid:a@b", each("<a%40b>", "<a@b>c", "c<a@b>", "<<a@b>>", "<a@b"))
   expect not matches("cid:a+b", "<a b>")
-  expect Index.new([Label { id: none, group: none }]).find("cid:", none) is none
+  expect Index.new([Label { id: none, groups: [] }]).find("cid:", []) is none
+}
+
+// Every part has the ID "a".
+fn index_of(places: [Groups]) -> Index {
+  Index.new(places.map(groups => Label { id: copy "a".bytes, groups }))
 }
 
 test "of parts with the same ID, the first in the HTML's own group wins, or else the first of all" {
-  groups: List<Int?> = [1, 2, 2, none]
-  index = Index.new(groups.map(group => Label { id: copy "a".bytes, group }))
-  expect index.find("cid:a", 2) == 1
-  expect index.find("cid:a", each(1, 3)) == 0
-  expect index.find("cid:a", none) == 0
+  index = index_of([[1], [2], [2], []])
+  expect index.find("cid:a", [2]) == 1
+  expect index.find("cid:a", [each(1, 3)]) == 0
+  expect index.find("cid:a", []) == 0
+}
+
+test "the nearest group that has the ID wins, and its own parts come before nested ones" {
+  index = index_of([[1], [4, 3, 2], [3, 2], [2], [7, 6, 5], [6, 5], [8, 5]])
+  expect index.find("cid:a", [9, 2]) == 3
+  expect index.find("cid:a", [9, 3, 2]) == 2
+  expect index.find("cid:a", [5]) == 5
 }
 
 test "a reference made from an ID finds that ID and no other" (id: List<u8>, other: List<u8>) {
-  labels = [other, id].map(each_id => Label {
-    id: copy of_field(concat(["<", each_id, ">"])),
-    group: none,
-  })
+  labels =
+    [other, id].map(each_id => Label { id: copy of_field(concat(["<", each_id, ">"])), groups: [] })
 
-  expect Index.new(labels).find("cid:{id.percent_encode()}", none)
-    == if id == other { 0 } else { 1 }
+  expect Index.new(labels).find("cid:{id.percent_encode()}", []) == if id == other { 0 } else { 1 }
 }
 
 // What RFC 5322 allows on either side of an ID.

@@ -20,7 +20,7 @@ pub fn of(mail: Message) -> Fingerprint? {
 
   digest.add("{mail.bodies.size} {mail.parts.size}")
   for body in mail.bodies {
-    digest.add_group(body.group)
+    digest.add_groups(body.groups)
 
     // A plain text has been put in a <div>, with each CR escaped.
     digest.add_text(body.html.trim_end().trim_suffix("</div>").replace("&#13;\n", "\n"))
@@ -42,7 +42,7 @@ fn Digest.add(edit self, piece: [u8]?) {
 
 fn Digest.add_part(edit self, part: Part) {
   @add(part.label.id)
-  @add_group(part.label.group)
+  @add_groups(part.label.groups)
   @add(part.wanted_name)
   @add("{part.is_image}")
   @add(part.damage)
@@ -53,9 +53,12 @@ fn Digest.add_part(edit self, part: Part) {
 fn Digest.add_text(edit self, text: [u8]) { @add(text.trim_end().replace("\r\n", "\n")) }
 
 // A group is known by its offset in the message, which moves when a server adds a field.
-fn Digest.add_group(edit self, group: Int?) {
-  offset = group else return @add(none)
-  next = @group_numbers.size
-  number = @group_numbers.get_or_insert(offset, next)
-  @add("{number}")
+fn Digest.add_groups(edit self, groups: [Int]) {
+  for offset in groups {
+    next = @group_numbers.size
+    number = @group_numbers.get_or_insert(offset, next)
+    @add("{number}")
+  }
+
+  @add(none)
 }

@@ -123,6 +123,14 @@ test "nor is one whose reference means another picture" {
   expect not are_copies(header + apart, header + together)
 }
 
+test "nor is one that differs only in which multipart/related is around another" {
+  (first, second) = (png("a", "a.png", "A"), png("a", "b.png", "B"))
+  text = "Content-Type: multipart/related; boundary=c\n\n--c\n{html("<img src=cid:a>")}\n--c--\n"
+  apart = multipart("mixed", [first, text, multipart("related", [second])])
+  together = multipart("mixed", [first, multipart("related", [text, second])])
+  expect not are_copies(header + apart, header + together)
+}
+
 test "a delivery that was cut short anywhere isn't a copy of the whole one" {
   for size in 1..receipt.trim_end().size {
     _ = message.parse(receipt[..size]) catch _ { continue }

@@ -113,8 +113,8 @@ spec fn asks_for_image(found: Reference) -> Bool {
 }
 
 // Returns the file that `found` has to name, or none if it should stay as it is.
-// `group` is that of the HTML that it's in.
-pub fn Links.resolve(edit self, found: Reference, group: Int?) -> Target? {
+// `groups` are those of the HTML that it's in.
+pub fn Links.resolve(edit self, found: Reference, groups: [Int]) -> Target? {
   claim @extends(old self)
 
   // Every image reference names a saved file.
@@ -126,7 +126,7 @@ pub fn Links.resolve(edit self, found: Reference, group: Int?) -> Target? {
     result is some(target)
       and if any label in @index.labels { cid.refers_to(found.address, label) } {
         not target.is_placeholder and any at, part in @parts {
-          cid.is_meant(@index.labels, at, found.address, group) and part.name == target.name
+          cid.is_meant(@index.labels, at, found.address, groups) and part.name == target.name
         }
       } else {
         @stands_in(target, found)
@@ -157,7 +157,7 @@ pub fn Links.resolve(edit self, found: Reference, group: Int?) -> Target? {
         or result?.name == part.name and found.purpose is :picture | :backdrop)
   }
 
-  if @index.find(found.address, group) is some(at) { return @use_part(at, found.purpose) }
+  if @index.find(found.address, groups) is some(at) { return @use_part(at, found.purpose) }
   if cid.of_address(found.address) is not none { return @stand_in(found, :no_such_part) }
   if found.purpose == :link { return none }
 

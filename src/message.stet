@@ -17,8 +17,7 @@ pub data Message {
 }
 
 // A stretch of the message's own text, as HTML. Some mail programs send several.
-// `group` identifies the multipart/related that it's in.
-pub data Body { html: Text, group: Int? }
+pub data Body { html: Text, groups: cid.Groups }
 
 // A picture or another file that came with the message. `wanted_name` may be unsafe, or taken.
 pub data Part {
@@ -59,13 +58,13 @@ pub fn parse(source: [u8]) -> Message {
   label_pictures(edit root)
   check_cost(root)
 
-  var groups = Map<Int, Int>()
-  find_groups(root, none, edit groups)
+  var groups = Map<Int, cid.Groups>()
+  find_groups(root, [], edit groups)
 
   for problem in problems { mail.damage.push("{problem}") }
   var lacks_html = true
   short_blocks.for_each_text(root, part => {
-    mail.add_body(part, groups.get(part.start))
+    mail.add_body(part, groups.get(part.start) else [])
     if is_html(part) { lacks_html = false }
   })
 
@@ -74,9 +73,9 @@ pub fn parse(source: [u8]) -> Message {
   for part in attachments {
     // Some senders put their HTML where the standard doesn't count it as the message's text.
     if lacks_html and is_html(part) and part.headers.file_name() is none {
-      mail.add_body(part, groups.get(part.start))
+      mail.add_body(part, groups.get(part.start) else [])
     } else {
-      mail.parts.push(as_file(part, groups.get(part.start)))
+      mail.parts.push(as_file(part, groups.get(part.start) else []))
     }
   }
 
@@ -86,7 +85,7 @@ pub fn parse(source: [u8]) -> Message {
   rest = epilogue_of(root)
   if not rest.trim().is_empty() {
     text = mime.decode_web_page_lossy(rest, "text/plain")
-    mail.bodies.push(Body { html: plain_as_html(text), group: none })
+    mail.bodies.push(Body { html: plain_as_html(text), groups: [] })
   }
 
   mail
@@ -185,20 +184,21 @@ fn Message.add_images_within(edit self, part: mime.Part, depth: Int) {
 
 fn Message.add_images_of(edit self, attached: mime.Part, depth: Int) {
   for part in attached.attachments() {
-    file = as_file(part, none)
+    file = as_file(part, [])
     if file.is_image { @parts.push(file) }
     @add_images_within(part, depth + 1)
   }
 }
 
-// Maps the offset of each part that's in a multipart/related to the offset of the innermost one.
-fn find_groups(part: mime.Part, group: Int?, edit groups: Map<Int, Int>) {
-  if group is some(start) { groups[part.start] = start }
-  inner_group = if part.headers.content_type() == "multipart/related" { part.start } else { group }
-  for inner in part.parts { find_groups(inner, inner_group, edit groups) }
+// Maps the offset of each part that's in a multipart/related to those that are around it.
+fn find_groups(part: mime.Part, around: [Int], edit groups: Map<Int, cid.Groups>) {
+  if not around.is_empty() { groups[part.start] = around }
+  var inside: cid.Groups = copy around
+  if part.headers.content_type() == "multipart/related" { inside.insert(0, part.start) }
+  for inner in part.parts { find_groups(inner, inside, edit groups) }
 }
 
-fn Message.add_body(edit self, part: mime.Part, group: Int?) {
+fn Message.add_body(edit self, part: mime.Part, take groups: cid.Groups) {
   unknown = charset_to_report(part)
 
   // Text that names no charset is read by a guess, which only counts as damage if it shows.
@@ -219,7 +219,7 @@ fn Message.add_body(edit self, part: mime.Part, group: Int?) {
   if text.has(0x1b) { text = guess_text(part) }
 
   html = if is_html(part) { text } else { plain_as_html(text) }
-  @bodies.push(Body { html, group })
+  @bodies.push(Body { html, groups })
 }
 
 // Some mail programs label all text as US-ASCII. That mustn't overrule the HTML's own charset.
@@ -263,7 +263,7 @@ fn plain_as_html(text: Str) -> Text {
   html + "</div>"
 }
 
-fn as_file(part: mime.Part, group: Int?) -> Part {
+fn as_file(part: mime.Part, take groups: cid.Groups) -> Part {
   id = part.headers.get("content-id").map(field => copy cid.of_field(field))
 
   var damage: Text? = none
@@ -277,5 +277,5 @@ fn as_file(part: mime.Part, group: Int?) -> Part {
   wanted_name = formats.file_name(media_type, name)
   is_image = formats.is_image(media_type, name else "")
   if is_image and contents.is_empty() { damage = damage else "the image is empty" }
-  Part { label: cid.Label { id, group }, wanted_name, is_image, contents, damage }
+  Part { label: cid.Label { id, groups }, wanted_name, is_image, contents, damage }
 }

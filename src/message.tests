@@ -47,9 +47,9 @@ test "a part has its Content-ID, and shares a group only with the HTML that it's
   related = multipart("related", [multipart("alternative", [html("")]), png("a@b", "a.png", "A")])
   mail = parse(multipart("mixed", [related, related, "Content-Type: image/gif\n\nC"]))
   expect mail.parts.map(part => part.label.id.map(id => id.utf8_lossy())) == ["a@b", "a@b", none]
-  expect mail.parts.map(part => part.label.group)
-    == [mail.bodies[0].group, mail.bodies[1].group, none]
-  expect mail.bodies[0].group != mail.bodies[1].group
+  expect mail.parts.map(part => part.label.groups)
+    == [mail.bodies[0].groups, mail.bodies[1].groups, []]
+  expect mail.bodies[0].groups != mail.bodies[1].groups
 }
 
 test "text counts as damaged only if some of it is lost" {
@@ -196,7 +196,7 @@ test "an attached message's picture is found by its contents, if it has no name 
 
 test "an attached message's picture isn't related to the note's HTML" {
   mail = parse(multipart("related", [html(""), attached(png("a", "a.png", "A"))]))
-  expect mail.parts[1].label == cid.Label { id: copy "a".bytes, group: none }
+  expect mail.parts[1].label == cid.Label { id: copy "a".bytes, groups: [] }
 }
 
 test "the note's own text is a part only if it has a file name" {

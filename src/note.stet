@@ -14,7 +14,7 @@ pub fn from_message(mail: Message) -> Note {
 
   var linked = Links.new(mail.parts), sections = List<Text>(), damage = copy mail.damage
   for body in mail.bodies {
-    section = page.rewrite(body.html, found => linked.resolve(found, body.group))
+    section = page.rewrite(body.html, found => linked.resolve(found, body.groups))
     if may_drop_message(body.html, section) {
       damage.push_unique("the text: what may be another message is in markup that's left out")
     }
