@@ -987,3 +987,66 @@ test "text that only looks like a uuencoded file stays in the note" with scenari
     expect body_of("note") is some(body) and body.contains(">{text}</div>")
   })
 }
+
+fn with_content_id(id: Str, content_type: Str, rest: Str) -> Text {
+  "Content-Type: {content_type}\nContent-ID: <{id}>\n{rest}"
+}
+
+const menu = with_content_id("a", "application/pdf; name=menu.pdf", "\n%PDF-1.4")
+
+test "a picture that names a PDF, a web page or a deleted file is reported" with scenarios {
+  source = multipart("related", [
+    html(["gone", "a", "b", "c", "d"].map(id => "<img src=cid:{id}>").join("") + "<a href=cid:a>"),
+    menu,
+    with_content_id("b", "image/png; name=bowl.png", "\n <HTML>404</HTML>"),
+    with_content_id("b", "image/png; name=later.png", pixel),
+    with_content_id("c", `text/x-moz-deleted; name="Deleted: pot.png"`, "\nYou deleted it."),
+    with_content_id("d", "image/png; name=leek.png", pixel),
+  ])
+
+  with_tool(() => {
+    expect run_command("- note", input: source) == CommandResult {
+      stdout: """
+        Saved note.html with 1 inline image.
+
+        References to parts that the message doesn't have:
+          missing-1.svg stands for "cid:gone"
+
+        References to parts that aren't pictures:
+          missing-2.svg stands for "cid:a"
+          missing-3.svg stands for "cid:b"
+          missing-4.svg stands for "cid:c"
+
+        Images that nothing refers to, kept as attachments:
+          later.png
+
+        Other attachments:
+          menu.pdf
+          bowl.png
+          Deleted_ pot.png
+
+        """,
+    }
+
+    placeholders = [1, 2, 3, 4].map(number => "<img src=\"missing-{number}.svg\">").join("")
+    expect body_of("note") is some(body)
+      and body.starts_with(placeholders + `<img src="leek.png"><a href="menu.pdf">`)
+  })
+}
+
+test "a note lacks an image if its background is a PDF, but not if it links to one" with scenarios {
+  links = `<a href="cid:a">Menu</a><object data="cid:a"></object><iframe src="cid:a"></iframe>`
+  contents = mailbox_of([
+    "Subject: Background\n" + multipart("related", [html(`<body background="cid:a">Soup`), menu]),
+    "Subject: Link\n" + multipart("related", [html(links), menu]),
+  ])
+
+  with_tool(() => {
+    expect export_mbox(contents) == CommandResult {
+      stdout: "Saved 2 notes from 2 messages.\n\nNotes with missing images:\n  undated Background\n",
+    }
+
+    expect body_of("notes/undated Link") is some(body)
+      and body.contains(links.replace("cid:a", "menu.pdf"))
+  })
+}
