@@ -627,3 +627,66 @@ test "however parts are nested, a text shows the nearest picture with its ID" (l
     expect rest.starts_with("img src=\"{shown.map(at => "{at}.png") else "missing-1.svg"}\">")
   }
 }
+
+// Returns one of the parts that are never images, however they're labeled. Its ID is "a".
+fn each_non_picture() -> (Text, Text) {
+  (media_type, contents) = each<(Text, Text)>(
+    ("application/pdf", "%PDF-1.4"),
+    ("image/png", "\r\n\t %pdf"),
+    ("image/jpeg", "<HTML>404"),
+    ("image/svg+xml", "<!DocType Html><svg/>"),
+    ("application/octet-stream", "\n<html lang=en>"),
+    ("Text/X-Moz-Deleted", "You deleted an attachment."),
+    ("text/x-moz-deleted", "GIF89a\u{0}"),
+  )
+
+  ("Content-ID: <a>\n" + file(media_type, each("", "a.png"), contents), contents)
+}
+
+test "however an image is asked for, it never gets a part that isn't a picture, or its namesake" {
+  (part, contents) = each_non_picture()
+  for markup in image_markup {
+    exported = export([html(markup.replace("ADDRESS", "cid:a")), part, png("a", "later.png", "A")])
+    saved = exported.links.folder.files[0]
+    expect saved.contents == contents.bytes
+
+    written = exported.page.cut_text("<h2>Attachments").0
+    is_frame = markup.cut(' ').0 is "<embed" | "<iframe" | "<object"
+    expect written.contains(saved.name) == is_frame
+    expect written.contains("missing-1.svg") == not is_frame
+
+    placeholders =
+      "\nReferences to parts that aren't pictures:\n  missing-1.svg stands for \"cid:a\"\n"
+    expect exported.report
+      == "Saved note.html with 0 inline images.\n"
+        + (if is_frame { "" } else { placeholders })
+        + "\nImages that nothing refers to, kept as attachments:\n  later.png\n"
+        + "\nOther attachments:\n  {saved.name}\n"
+  }
+}
+
+test "nor does it get such a part of an attached message, or a namesake that follows it" {
+  parts: List<Text> = [each_non_picture().0, png("a", "later.png", "A")]
+  messages = each(parts, [multipart("mixed", parts)])
+  exported = export(
+    [html("<img src=cid:a>")]
+      + messages.map(source => { "Content-Type: message/rfc822\n\n{source}" })
+  )
+
+  expect exported.body().starts_with(`<img src="missing-1.svg">`)
+  expect exported.report.contains(`missing-1.svg stands for "cid:a"`)
+  expect exported.links.parts.filter_map(part => if part.is_image { part.name } else { none })
+    == ["later.png"]
+}
+
+test "a part that only mentions such things, or that's unknown, is still given to a picture" {
+  (media_type, contents) = each(
+    ("image/png", "A %PDF <html>"),
+    ("image/svg+xml", "<!doctype svg><svg><html/></svg>"),
+    ("application/octet-stream", "BM"),
+  )
+
+  exported =
+    export([html("<img src=cid:a>"), "Content-ID: <a>\n" + file(media_type, "a", contents)])
+  expect exported.links.placeholders == [] and exported.links.parts[0].usage == :shown
+}
