@@ -1,6 +1,10 @@
 # Notes
 
 ## Open questions
+- **Should a part that's never an image be saved if it's in an attached message?** It isn't, since
+  only images are taken out of one, and it's still in that message's file. So a reference that names
+  it is listed with those to parts that the message doesn't have. It never gets a later image with
+  that ID.
 - **Is a message a copy if it has an earlier one's Message-ID, but says something else?** It isn't,
   and gets its own note. Some senders reuse an ID, and a first delivery may be cut short, so
   skipping it would lose mail, against rules 4 and 7. The cost is that a message also gets two notes
@@ -68,6 +72,11 @@
   picture has another address, but the report still lists it.
 - A part is an image if its type or its name says so. PNG, JPEG, GIF, WebP and SVG are also known by
   their contents, unless the file has a name and a specific type that isn't an image's.
+- A part is never an image if its type is text/x-moz-deleted, or if it begins, after any white space,
+  with `%PDF`, `<html` or `<!doctype html`, in any case. It's named as any part is, and listed under
+  "Other attachments". A picture or a background that names it gets a placeholder, never another
+  part with that ID, and the report lists that under "References to parts that aren't pictures".
+  Links, frames and objects get the file.
 - A part with no name, whose type is missing or text/plain, is an image if it begins as a PNG, JPEG,
   GIF or WebP does and holds a zero byte. Wherever it stands, it's then like any other image, and
   adds nothing to the note's text. Words that only begin with "GIF89a" aren't an image.

@@ -108,6 +108,7 @@ test "a message that only shares an ID isn't a copy" {
     (codec.base64(logo), codec.base64([0, '\n', ' '])),
     (codec.base64(logo), codec.base64([0, '\r', '\n'])),
     ("leeks,2", "leeks,3"),
+    ("text/csv", "text/x-moz-deleted"),
     ("Qg==", "Qw=="),
     ("Qg==", "Qg==!"),
     ("--mixed--\n", ""),

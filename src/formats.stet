@@ -77,6 +77,16 @@ pub fn is_image(media_type: Str, name: Str) -> Bool {
   media_type.starts_with("image/") or format_of_name(name) is not none
 }
 
+// Whether a part is plainly something else, even if its type or its name says that it's an image.
+// Thunderbird gives this type to the notice that it leaves in place of a deleted file.
+pub fn is_never_image(labeled: Str, contents: [u8]) -> Bool {
+  start = contents.trim_start().first_items("<!doctype html".size).lower_ascii()
+  labeled == "text/x-moz-deleted"
+    or start.starts_with("%pdf")
+    or start.starts_with("<html")
+    or start.starts_with("<!doctype html")
+}
+
 pub fn is_message(media_type: Str) -> Bool { media_type is "message/rfc822" | "message/global" }
 
 fn default_name(media_type: Str) -> Str {

@@ -14,13 +14,13 @@ const backdrop_placeholder = `<svg xmlns="http://www.w3.org/2000/svg" width="1" 
 // The most that the HTML does with a part.
 pub type Usage = unreferenced | linked | shown
 
-pub data SavedPart { name: Text, is_image: Bool, usage: Usage }
+pub data SavedPart { name: Text, is_image: Bool, is_never_image: Bool, usage: Usage }
 
 // Whether the note has to link to this part, since it wouldn't be seen otherwise.
 pub fn SavedPart.is_attachment(self) -> Bool { not (@is_image and @usage == :shown) }
 
 // Why there's no file for a reference.
-pub type Absence = no_such_part | outside | unreadable
+pub type Absence = no_such_part | not_picture | outside | unreadable
 
 // A file that's saved in place of what `address` names.
 pub data Placeholder { name: Text, address: Text, absence: Absence }
@@ -33,7 +33,7 @@ pub type Links {
   index: cid.Index,
 
   // Where in `placeholders` each address is, as a backdrop (true) or as anything else (false).
-  placeholder_positions: Map<(Text, Bool), Size> = Map(),
+  placeholder_positions: Map<(Text, Bool, Absence), Size> = Map(),
 }
   // The folder begins with a file for each part. The rest are placeholders and data: pictures.
   claim @folder.files.size == @parts.size + @placeholders.size + @extracted.size
@@ -46,7 +46,7 @@ pub type Links {
   claim every key, at in @placeholder_positions {
     at < @placeholders.size
       and @placeholders[at].address == key.0
-      and @placeholders[at].absence == absence_of(key.0)
+      and @placeholders[at].absence == key.2
       and @has_extra_file(@placeholders[at].name, drawing_for(key.1))
   }
 
@@ -61,17 +61,13 @@ spec fn drawing_for(is_backdrop: Bool) -> [u8] {
   if is_backdrop { backdrop_placeholder.bytes } else { picture_placeholder }
 }
 
-spec fn absence_of(address: Str) -> Absence {
-  if cid.is_cid(address) { return :no_such_part }
-  if data_url.has_data_scheme(address) { :unreadable } else { :outside }
-}
-
 // Whether the folder begins with these parts, and references are matched against their labels.
 pub spec fn Links.holds(self, parts: [Part]) -> Bool {
   @parts.size == parts.size and every at, part in parts {
     @folder.files[at].contents == part.contents
       and @index.labels[at] == part.label
       and @parts[at].is_image == part.is_image
+      and @parts[at].is_never_image == part.is_never_image
   }
 }
 
@@ -83,13 +79,13 @@ pub spec fn Links.extends(self, earlier: Links) -> Bool {
 }
 
 // Whether `target` is a placeholder's drawing, and is recorded with the address that it stands for.
-spec fn Links.stands_in(self, target: Target, found: Reference) -> Bool {
+spec fn Links.stands_in(self, target: Target, found: Reference, absence: Absence) -> Bool {
   target.is_placeholder
     and @has_extra_file(target.name, drawing_for(found.purpose == :backdrop))
     and any placeholder in @placeholders {
       placeholder.name == target.name
         and placeholder.address == found.address
-        and placeholder.absence == absence_of(found.address)
+        and placeholder.absence == absence
     }
 }
 
@@ -102,7 +98,12 @@ pub fn Links.new(parts: [Part]) -> Links {
     invariant files.files.size == at and saved.size == at
 
     name = files.add(part.wanted_name, part.contents)
-    saved.push(SavedPart { name, is_image: part.is_image, usage: :unreferenced })
+    saved.push(SavedPart {
+      name,
+      is_image: part.is_image,
+      is_never_image: part.is_never_image,
+      usage: :unreferenced,
+    })
   }
 
   Links { folder: files, parts: saved, index: cid.Index.new(parts.map(part => part.label)) }
@@ -121,15 +122,21 @@ pub fn Links.resolve(edit self, found: Reference, groups: [Int]) -> Target? {
   claim if result is some(target) { @folder.has(target.name) }
   claim (result is none) == (not cid.is_cid(found.address) and not asks_for_image(found))
 
-  // A cid: reference names the file of the part that it means, or if there's none, a placeholder.
+  // A cid: reference names the file of the part that it means. It names a placeholder if there's
+  // none, or if it needs a picture and that part is never one.
   claim if cid.is_cid(found.address) {
     result is some(target)
       and if any label in @index.labels { cid.refers_to(found.address, label) } {
-        not target.is_placeholder and any at, part in @parts {
-          cid.is_meant(@index.labels, at, found.address, groups) and part.name == target.name
+        any at, part in @parts {
+          cid.is_meant(@index.labels, at, found.address, groups)
+            and if part.is_never_image and found.purpose is :picture | :backdrop {
+              @stands_in(target, found, :not_picture)
+            } else {
+              not target.is_placeholder and part.name == target.name
+            }
         }
       } else {
-        @stands_in(target, found)
+        @stands_in(target, found, :no_such_part)
       }
   }
 
@@ -137,7 +144,8 @@ pub fn Links.resolve(edit self, found: Reference, groups: [Int]) -> Target? {
   claim if not cid.is_cid(found.address) and result is some(target) {
     match data_url.decode(found.address) {
       some(payload) => not target.is_placeholder and @has_extra_file(target.name, payload.contents)
-      none => @stands_in(target, found)
+      none if data_url.has_data_scheme(found.address) => @stands_in(target, found, :unreadable)
+      none => @stands_in(target, found, :outside)
     }
   }
 
@@ -149,6 +157,11 @@ pub fn Links.resolve(edit self, found: Reference, groups: [Int]) -> Target? {
     }
   }
 
+  // No picture or backdrop is left broken by naming a file that's known not to be a picture.
+  claim every part in @parts {
+    if part.is_never_image and result?.name == part.name { found.purpose is :embedded | :link }
+  }
+
   // A part counts as shown only once it's been given to a picture or a backdrop. Until then, the
   // note links to it.
   claim every at, part in @parts {
@@ -157,7 +170,11 @@ pub fn Links.resolve(edit self, found: Reference, groups: [Int]) -> Target? {
         or result?.name == part.name and found.purpose is :picture | :backdrop)
   }
 
-  if @index.find(found.address, groups) is some(at) { return @use_part(at, found.purpose) }
+  if @index.find(found.address, groups) is some(at) {
+    is_broken = found.purpose.is_drawn() and @parts[at].is_never_image
+    return if is_broken { @stand_in(found, :not_picture) } else { @use_part(at, found.purpose) }
+  }
+
   if cid.of_address(found.address) is not none { return @stand_in(found, :no_such_part) }
   if found.purpose == :link { return none }
 
@@ -181,7 +198,7 @@ fn Links.extract(edit self, found: Reference) -> Target {
 
 fn Links.use_part(edit self, at: Size, purpose: Purpose) -> Target {
   edit part = @parts[at]
-  if purpose is :picture | :backdrop {
+  if purpose.is_drawn() {
     part.usage = :shown
   } else if part.usage == :unreferenced {
     part.usage = :linked
@@ -192,10 +209,8 @@ fn Links.use_part(edit self, at: Size, purpose: Purpose) -> Target {
 
 // Returns the placeholder for `found`, and adds it if it's new.
 fn Links.stand_in(edit self, found: Reference, absence: Absence) -> Target {
-  proved require absence == absence_of(found.address)
-
   is_backdrop = found.purpose == :backdrop
-  key = (found.address, is_backdrop)
+  key = (found.address, is_backdrop, absence)
   if @placeholder_positions.get(key) is some(at) {
     return Target { name: @placeholders[at].name, is_placeholder: true }
   }

@@ -24,7 +24,8 @@ pub data Part {
   label: cid.Label,
   wanted_name: Text,
   is_image: Bool,
-  contents: List<u8>,  // as much as could be decoded
+  is_never_image: Bool,  // If neither is true, a browser may still be able to show it.
+  contents: List<u8>,    // as much as could be decoded
   damage: Text?,
 }
 
@@ -79,7 +80,8 @@ pub fn parse(source: [u8]) -> Message {
     }
   }
 
-  for part in attachments { mail.add_images_within(part, 1) }
+  var spent_ids = Set<List<u8>>()
+  for part in attachments { mail.add_images_within(part, 1, edit spent_ids) }
 
   // In a mailbox, this may be a whole message whose From line wasn't recognized.
   rest = epilogue_of(root)
@@ -164,14 +166,21 @@ fn check_cost(part: mime.Part) {
 }
 
 // If `part` is an attached message, adds its images, and those of the messages attached to it.
-fn Message.add_images_within(edit self, part: mime.Part, depth: Int) {
+// `spent_ids` has the IDs of those messages' parts so far that are never images. Such a part isn't
+// added, so a later image has to lose that ID, or it would be shown in the part's place.
+fn Message.add_images_within(
+  edit self,
+  part: mime.Part,
+  depth: Int,
+  edit spent_ids: Set<List<u8>>,
+) {
   if not formats.is_message(part.headers.content_type()) { return }
   if depth > limits.max_depth {
     @damage.push_unique("{mime.RecoverableError.too_deep}")
     return
   }
 
-  if part.parts.first() is some(attached) { return @add_images_of(attached, depth) }
+  if part.parts.first() is some(attached) { return @add_images_of(attached, depth, edit spent_ids) }
 
   // One that has a transfer encoding hasn't been parsed yet.
   decoded = part.decoded_body_lossy()
@@ -179,14 +188,24 @@ fn Message.add_images_within(edit self, part: mime.Part, depth: Int) {
   label_pictures(edit attached)
   check_cost(attached)
   for problem in problems { @damage.push_unique("in an attached message: {problem}") }
-  @add_images_of(attached, depth)
+  @add_images_of(attached, depth, edit spent_ids)
 }
 
-fn Message.add_images_of(edit self, attached: mime.Part, depth: Int) {
+fn Message.add_images_of(
+  edit self,
+  attached: mime.Part,
+  depth: Int,
+  edit spent_ids: Set<List<u8>>,
+) {
   for part in attached.attachments() {
-    file = as_file(part, [])
+    var file = as_file(part, [])
+    if file.label.id is some(id) {
+      if file.is_never_image { spent_ids.add(id) }
+      if spent_ids.has(id) { file.label.id = none }
+    }
+
     if file.is_image { @parts.push(file) }
-    @add_images_within(part, depth + 1)
+    @add_images_within(part, depth + 1, edit spent_ids)
   }
 }
 
@@ -275,7 +294,8 @@ fn as_file(part: mime.Part, take groups: cid.Groups) -> Part {
   name = part.headers.file_name()
   media_type = formats.type_of_part(part.headers.content_type(), name, contents)
   wanted_name = formats.file_name(media_type, name)
-  is_image = formats.is_image(media_type, name else "")
+  is_never_image = formats.is_never_image(part.headers.content_type(), contents)
+  is_image = not is_never_image and formats.is_image(media_type, name else "")
   if is_image and contents.is_empty() { damage = damage else "the image is empty" }
-  Part { label: cid.Label { id, groups }, wanted_name, is_image, contents, damage }
+  Part { label: cid.Label { id, groups }, wanted_name, is_image, is_never_image, contents, damage }
 }

@@ -6,6 +6,9 @@ pub type Purpose =
   | embedded  // It's shown by a frame or a plug-in, which mail programs don't load.
   | link      // It isn't an image reference.
 
+// Whether the note itself draws what the address names, so that it has to be a picture.
+pub fn Purpose.is_drawn(self) -> Bool { self is :picture | :backdrop }
+
 pub data Reference { address: Text, purpose: Purpose }
 
 const padding = ascii_set_where(c => c <= ' ')

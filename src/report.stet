@@ -144,6 +144,7 @@ fn printable(text: Str) -> Text { printf.replace_control_chars(text) }
 
 table heading(absence: Absence) -> Str {
   :no_such_part => "References to parts that the message doesn't have"
+  :not_picture  => "References to parts that aren't pictures"
   :outside      => "Images from outside the message, which weren't fetched"
   :unreadable   => "Images that are written out in the HTML, but can't be decoded"
 }
