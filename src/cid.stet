@@ -116,14 +116,15 @@ pub fn of_address(address: [u8]) -> List<u8>? {
   address[4..].percent_decode_lenient()
 }
 
+// The position of the part that leads, for each ID and group. An ID is known by its first part's
+// position, so that a long one isn't copied for every group around it.
+type Leaders = Map<(Size, Int), Size>
+
 // Finds parts by their IDs.
 pub type Index {
   pub readonly labels: ProofOnly<List<Label>>,
   anywhere: Map<List<u8>, Size>,  // the position of the first part that has each ID
-
-  // The part that leads in each group, for each ID. A key has the ID's position from `anywhere`, so
-  // that a long ID isn't copied for every group around it.
-  in_group: Map<(Size, Int), Size>,
+  in_group: Leaders,
 }
   claim every id, at in @anywhere { at < @labels.size and @labels[at].id == id }
   claim every at, label in @labels {
@@ -132,14 +133,17 @@ pub type Index {
   claim has_only_members(@in_group, @labels)
   claim every at, label in @labels {
     if label.id is some(id) and @anywhere.get(id) is some(first) {
-      every group in label.groups {
-        @in_group.get((first, group)) is some(leader) and leads(@labels, leader, at)
-      }
+      every group in label.groups { is_led(@in_group, @labels, at, first, group) }
     }
   }
 
+// Whether the part at `at`, or one that leads it, is the entry for an ID and a group.
+spec fn is_led(in_group: Leaders, labels: [Label], at: Int, first: Size, group: Int) -> Bool {
+  in_group.get((first, group)) is some(leader) and leads(labels, leader, at)
+}
+
 // Whether each entry is a part that has its key's ID, and is in its key's group.
-spec fn has_only_members(in_group: Map<(Size, Int), Size>, labels: [Label]) -> Bool {
+spec fn has_only_members(in_group: Leaders, labels: [Label]) -> Bool {
   every key, at in in_group {
     at < labels.size
       and key.0 < labels.size
@@ -151,22 +155,49 @@ spec fn has_only_members(in_group: Map<(Size, Int), Size>, labels: [Label]) -> B
 pub fn Index.new(labels: [Label]) -> Index {
   claim result.labels == labels
 
-  var anywhere = Map<List<u8>, Size>(), in_group = Map<(Size, Int), Size>()
+  var anywhere = Map<List<u8>, Size>()
   for at, label in labels {
-    id = label.id else continue
-    if not anywhere.has(id) { anywhere[id] = at }
-    first = anywhere.get(id) else panic("it was just added")
-    for group in label.groups {
-      key = (first, group)
-      if in_group.get(key) is some(leader) and labels[leader].groups[0] <= label.groups[0] {
-        continue
-      }
+    invariant every id, first in anywhere { first < at and labels[first].id == id }
 
-      in_group[key] = at
+    if label.id is some(id) and not anywhere.has(id) { anywhere[id] = at }
+  }
+
+  var in_group = Leaders()
+  for at, label in labels {
+    invariant has_only_members(in_group, labels)
+    invariant every _, leader in in_group { leader < at }
+    invariant every done in 0..at {
+      if labels[done].id is some(id) and anywhere.get(id) is some(first) {
+        every group in labels[done].groups { is_led(in_group, labels, done, first, group) }
+      }
     }
+
+    id = label.id else continue
+    first = anywhere.get(id) else panic("every ID has a first part")
+    enter(edit in_group, labels, at, first)
   }
 
   Index { labels: proof_only(labels), anywhere, in_group }
+}
+
+// Makes the part at `at` the leader of each of its groups, unless an earlier part leads it.
+fn enter(edit in_group: Leaders, labels: [Label], at: Size, first: Size) {
+  proved require at < labels.size and first < labels.size and labels[first].id == labels[at].id
+  proved require has_only_members(in_group, labels)
+  proved require every _, leader in in_group { leader <= at }
+  claim has_only_members(in_group, labels)
+  claim every _, leader in in_group { leader <= at }
+  claim every group in labels[at].groups { is_led(in_group, labels, at, first, group) }
+  claim every key, earlier in old in_group {
+    in_group.get(key) is some(leader) and leads(labels, leader, earlier)
+  }
+
+  groups = labels[at].groups
+  for group in groups {
+    key = (first, group)
+    if in_group.get(key) is some(leader) and labels[leader].groups[0] <= groups[0] { continue }
+    in_group[key] = at
+  }
 }
 
 // Returns the position of the part that `address` refers to, from HTML that's in `groups`. IDs
