@@ -164,8 +164,6 @@ pub fn Index.new(labels: [Label]) -> Index {
 
   var in_group = Leaders()
   for at, label in labels {
-    invariant has_only_members(in_group, labels)
-    invariant every _, leader in in_group { leader < at }
     invariant every done in 0..at {
       if labels[done].id is some(id) and anywhere.get(id) is some(first) {
         every group in labels[done].groups { is_led(in_group, labels, done, first, group) }
