@@ -129,7 +129,7 @@ fn is_from_line(line: [u8], next_line: [u8]) -> Bool {
 
   // Some versions of Thunderbird write no sender and no date.
   if rest.trim() is [] | ['-'] { return is_usual_field(next_line) }
-  is_sender_and_date(rest) or has_date_in_a_row(rest) and is_field(next_line)
+  is_sender_and_date(rest) or is_field(next_line) and has_date_in_a_row(rest)
 }
 
 fn is_sender_and_date(rest: [u8]) -> Bool {
