@@ -5,11 +5,6 @@
   only images are taken out of one, and it's still in that message's file. So a reference that names
   it is listed with those to parts that the message doesn't have. It never gets a later image with
   that ID.
-- **Is a message a copy if it has an earlier one's Message-ID, but says something else?** It isn't,
-  and gets its own note. Some senders reuse an ID, and a first delivery may be cut short, so
-  skipping it would lose mail, against rules 4 and 7. The cost is that a message also gets two notes
-  if a mailing list added a footer to one copy, or a filter changed its subject.
-- **Is `Message-ID: <>` empty?** It is, so such a message is never a copy.
 
 ## Rules that must always hold
 1. My note has no broken pictures. Every image reference in it names a file saved beside it, or a
@@ -132,8 +127,10 @@
 - Copies have the same Message-ID, Subject, From, To and Date, and the same text, files and damage
   once they're decoded. Other header fields may differ, and so may the white space in those four.
   So may CR LF for LF, and white space at the very end, in a text or a file that has no zero byte.
+- A message that has an earlier one's Message-ID but says something else gets its own note, even if
+  a mailing list only added a footer, or a filter changed its subject.
 - A Message-ID is its first such field, whole. It's case-sensitive, and space around it is ignored.
-  A message with none or an empty one is never a copy, and nor is one that can't be read.
+  A message with none, an empty one or `<>` is never a copy, and nor is one that can't be read.
 - Without `--mailbox`, a mailbox of two or more messages is refused. One message after a `From `
   line is exported as it's written, and keeps its `>`.
 - A message's folder holds exactly what exporting it alone gives. One that would be refused alone,

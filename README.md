@@ -61,6 +61,39 @@ Windows-1252 with no warning, so it may be garbled even with exit code 0.
 A picture that's sent with no name, and with no type or as plain text, is found if it's a PNG, JPEG,
 GIF or WebP. One in another format may be read as text.
 
+## Limits
+
+**Finding a mailbox's messages.** A message follows a line that begins `From `, after any byte order
+mark. The line needs either one sender and a whole date, or else any words with a weekday, month,
+day and time in a row, as in `Tue Jan 5 10:00`, and a header field on the next line. Weekdays and
+months have to be in English, with three letters. Prose that fits this begins a message too, unless
+the mailbox quoted it with `>`.
+
+A message whose `From ` line is missed gets no note of its own, and isn't counted. It's read as the
+end of the message before it:
+
+- After a multipart message, it ends that note's text, as plain text. So does anything else that
+  follows the outermost closing boundary, such as a mailing list's footer. It isn't decoded, so its
+  pictures and any encoded text aren't readable there. Text before the first boundary, or after an
+  inner multipart's last, isn't kept.
+- After a message of one part, it's part of that text or file. In HTML, something that was left
+  open, such as a comment, may hide it, so that it's only in the note's source. If it would be left
+  out, or follows Base64, that note is reported as damaged.
+
+**Uuencoded files.** A block from `begin` to `end` in a plain text is saved as a file. It also stays
+in the note if any of its lines is shorter than its first character promises. So a real file whose
+lines lost their last spaces is shown as text too, and words that look like a block still give a
+meaningless file. Words in which no line is short are only in that file. A plain version that isn't
+shown, because the message has HTML, adds no block to the note.
+
+**Parts that aren't pictures.** A part is never an image if its type is text/x-moz-deleted, or if it
+begins, after any white space, with `%PDF`, `<html` or `<!doctype html`, in any case. A picture or a
+background that names it gets a placeholder, which the report lists. Nothing else is checked, so a
+note can still have a broken picture with no warning. That happens with a corrupt image, a ZIP file,
+an error page that begins another way, even with a byte order mark, or a `data:` address that holds
+one. Such a part of an attached message is only in that message's file, and a reference to it is
+reported as one to a part that the message doesn't have.
+
 ## What's proved
 
 The proofs cover the messages, parts and references that the program finds. Finding them is only
@@ -72,8 +105,11 @@ In a note:
 
 - A `cid:` reference gets the file of a part whose Content-ID, without its angle brackets, equals
   the reference with its escapes decoded. If no part matches, it gets a placeholder.
-- If several parts match, it gets the first that's bundled with the HTML in a multipart/related, or
-  else the first that was found. Working out which are bundled together is only tested.
+- If several parts match, it gets one in the nearest multipart/related around the HTML that has any,
+  or else the first that was found. A multipart/related's own parts come before those of one that's
+  nested in it. Working out which are around each part, and in what order, is only tested.
+- If the part that a picture or a background would get is one that's never an image, it gets a
+  placeholder instead. Links, frames and objects get the file. Which parts those are is only tested.
 - Reading a Content-ID drops nothing but one pair of angle brackets, and the space and comments
   outside them.
 - An image that isn't a `cid:` reference never gets a part's file. It gets the picture in its
@@ -121,9 +157,11 @@ FOLDER, and never asks it to replace what's there.
   picture.
 - That the subject, sender, recipients and date come first in the note, and are never markup. A
   sender's style sheet can still hide or cover them.
-- Splitting a mailbox, and that each folder holds what exporting its message alone gives. A message
-  whose `From ` line isn't recognized is taken for the end of the one before it, and may be lost
-  with no warning. NOTES.md says which lines are recognized.
+- Splitting a mailbox, and that each folder holds what exporting its message alone gives.
+- That a message whose `From ` line is missed is in a saved file, or else a note is reported as
+  damaged.
+- That a uuencoded block with a short line stays in the note, and that what follows a tag such as
+  `<script/>` is shown.
 - Which messages are copies. A fingerprint is a SHA-256 digest of the ID and of all that the note is
   made from, apart from line endings and some white space.
 - The days and subjects in folders' names, the order and the marks in the index, and the rest of a
