@@ -47,6 +47,7 @@ pub type Links {
     at < @placeholders.size
       and @placeholders[at].address == key.0
       and @placeholders[at].absence == key.2
+      and can_explain(key.2, key.0)
       and @has_extra_file(@placeholders[at].name, drawing_for(key.1))
   }
 
@@ -59,6 +60,11 @@ spec fn Links.has_extra_file(self, name: Str, contents: [u8]) -> Bool {
 
 spec fn drawing_for(is_backdrop: Bool) -> [u8] {
   if is_backdrop { backdrop_placeholder.bytes } else { picture_placeholder }
+}
+
+spec fn can_explain(absence: Absence, address: Str) -> Bool {
+  if cid.is_cid(address) { return absence is :no_such_part | :not_picture }
+  absence == if data_url.has_data_scheme(address) { :unreadable } else { :outside }
 }
 
 // Whether the folder begins with these parts, and references are matched against their labels.
@@ -209,6 +215,8 @@ fn Links.use_part(edit self, at: Size, purpose: Purpose) -> Target {
 
 // Returns the placeholder for `found`, and adds it if it's new.
 fn Links.stand_in(edit self, found: Reference, absence: Absence) -> Target {
+  proved require can_explain(absence, found.address)
+
   is_backdrop = found.purpose == :backdrop
   key = (found.address, is_backdrop, absence)
   if @placeholder_positions.get(key) is some(at) {
