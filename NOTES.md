@@ -67,11 +67,11 @@
   picture has another address, but the report still lists it.
 - A part is an image if its type or its name says so. PNG, JPEG, GIF, WebP and SVG are also known by
   their contents, unless the file has a name and a specific type that isn't an image's.
-- A part is never an image if its type is text/x-moz-deleted, or if it begins, after any white space,
-  with `%PDF`, `<html` or `<!doctype html`, in any case. It's named as any part is, and listed under
-  "Other attachments". A picture or a background that names it gets a placeholder, never another
-  part with that ID, and the report lists that under "References to parts that aren't pictures".
-  Links, frames and objects get the file.
+- A part is never an image if its type is text/x-moz-deleted, or if it begins, after any white
+  space, with `%PDF`, `<html` or `<!doctype html`, in any case. It's named as any part is, and
+  listed under "Other attachments". A picture or a background that names it gets a placeholder,
+  never another part with that ID, and the report lists that under "References to parts that aren't
+  pictures". Links, frames and objects get the file.
 - A part with no name, whose type is missing or text/plain, is an image if it begins as a PNG, JPEG,
   GIF or WebP does and holds a zero byte. Wherever it stands, it's then like any other image, and
   adds nothing to the note's text. Words that only begin with "GIF89a" aren't an image.
