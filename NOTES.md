@@ -10,7 +10,8 @@
 1. My note has no broken pictures. Every image reference in it names a file saved beside it, or a
    placeholder that the report lists.
 2. I never see the wrong picture. A cid: reference matches a part's Content-ID after angle brackets
-   are removed and percent-escapes are decoded, and it matches nothing else.
+   are removed and percent-escapes are decoded, and it matches nothing else. The program falls short
+   of this for an ID that isn't ASCII, if the text is in a character set such as Latin-1.
 3. A sender can't hide a file or put one outside the note's folder. Saved names never contain a
    slash or a control character, never start with a dot, and are distinct within a note.
 4. No picture is lost or doubled. Every image part is saved exactly once, whether or not anything
@@ -23,7 +24,8 @@
    is saved as the end of the message before it, or else that one is reported as damaged.
 8. A note never shows a picture from another message of the mailbox.
 9. No subject can hide a folder, put one outside FOLDER, or make two notes share one.
-10. A message that was delivered twice gets one note.
+10. A message that was delivered twice gets one note. The program falls short of this if a space was
+    added after a comma in To, or if the text has `=0D` and its line endings differ.
 11. Every copy that's skipped is in the report, with the note that stands for it.
 
 ## Other rules
@@ -82,7 +84,8 @@
 - An attached message is kept whole as an attachment, and its images are also saved as files.
   Attachments are saved as they came: the references in them aren't rewritten.
 - A message with no HTML is exported from its plain text. Several bodies are joined in order. If
-  none is HTML, an HTML attachment that has no file name is added to them.
+  none is HTML, an HTML attachment that has no file name is added to them. Of a
+  multipart/alternative, only the last version with HTML is kept, or else the last with any text.
 - Whatever follows a multipart message's outermost closing boundary, or the `end` line of a message
   that's uuencoded as a whole, is the last of the note's text, unless it's only white space. It's
   plain text in UTF-8 or Windows-1252, isn't decoded further, and counts when copies are compared.
@@ -93,9 +96,11 @@
 - A note shows whichever of Subject, From, To and Date its message has above its text, decoded and
   never as markup. Of a field that's repeated, it shows the first.
 - `<base href>`, `<meta charset>`, `<meta http-equiv>` and `<iframe srcdoc>` lose those attributes.
-- A file keeps the sender's name where it can. Leading dots are dropped, unsafe characters become
-  `_`, a stem is cut at 120 bytes, a picture in a known format gets a picture's extension, and names
-  that differ only in case are numbered, as in `logo-2.png`.
+- A file keeps the sender's name where it can, without any folders or drive letter. A tab becomes a
+  space, and a name with any other control character counts as no name. Other unsafe characters
+  become `_`. Leading dots are dropped, except that a name that's only an extension gets the stem
+  `unnamed`. A stem is cut at 120 bytes, a picture in a known format gets a picture's extension, and
+  names that differ only in case are numbered, as in `logo-2.png`.
 - A note's files can be read only by their owner, and so can a new folder. An empty folder that was
   already there keeps its permissions. FOLDER can't be written as `.`.
 - Broken MIME structure or encoding, an empty image, and parts nested over 100 deep count as damage.
@@ -107,9 +112,11 @@
   body, a byte order mark or an XML declaration doesn't make up for one.
 - A block that's uuencoded in a plain text is saved as a file. If any of its lines is shorter than
   its first character promises, at four characters for each three bytes or part of three, the block
-  also stays in the text. That isn't damage.
-- A message is refused if a plain text's header, counted once for each file that's uuencoded in it,
-  is over 100 times that text's size with its header. It would take too much memory.
+  also stays in the text. A short line can be damage if the block's data has backquotes, since it
+  can't then have just lost its last spaces.
+- A message is refused if a plain text's header, counted once for each line that begins with `begin`,
+  a space and a digit, is over 100 times that text's size with its header. If those were uuencoded
+  files, they would take too much memory.
 - Encoded messages that are nested in each other may take their size in memory at each level.
 - In a mailbox, each message follows a `From ` line, whatever a Content-Length says. It loses that
   line, one empty line at its end, and one `>` from each line that begins `>From `, `>>From ` and so
@@ -125,8 +132,10 @@
 - A mailbox's message is exported from its first copy. Later ones get no folder, name or row in the
   index, but count as messages and have places. Skipping one isn't a failure.
 - Copies have the same Message-ID, Subject, From, To and Date, and the same text, files and damage
-  once they're decoded. Other header fields may differ, and so may the white space in those four.
-  So may CR LF for LF, and white space at the very end, in a text or a file that has no zero byte.
+  once they're decoded. Other header fields may differ, and so may the kind and amount of white
+  space between the words of those four. So may CR LF for LF, and white space at the very end, in a
+  text or a file that has no zero byte. In HTML, so may one last `</div>`, and a `&#13;` that ends a
+  line.
 - A message that has an earlier one's Message-ID but says something else gets its own note, even if
   a mailing list only added a footer, or a filter changed its subject.
 - A Message-ID is its first such field, whole. It's case-sensitive, and space around it is ignored.
