@@ -90,13 +90,14 @@ test "the disk gains the note's files, and nothing else" (extras: Attachments) w
 }
 
 test "a message that can't be read leaves no note" with scenarios {
+  words = each("Dear Ann", "<html><p>Soup</html>\n")
   with_tool(() => {
     expect run_command("lost.eml out") == CommandResult {
       exit_code: 2,
       stderr: "mailnote: can't read the message: \"lost.eml\": no such file or folder\n",
     }
 
-    expect run_command("- out", input: "Dear Ann") == CommandResult {
+    expect run_command("- out", input: words) == CommandResult {
       exit_code: 2,
       stderr: "mailnote: can't read the message: it isn't a mail message, since it has no header\n",
     }
@@ -212,6 +213,9 @@ const pixel = """
   awAAAABJRU5ErkJggg==
   """
 
+// A whole GIF, in Base64.
+const gif = "R0lGODlhAQABAIAAAAAAAP///yH5BAEAAAAALAAAAAABAAEAAAIBRAA7"
+
 test "a picture with no type is shown, and isn't printed as text" with scenarios {
   source = multipart("mixed", [html(`<img src="cid:a">`), "Content-ID: <a>\n{pixel}"])
   with_tool(() => {
@@ -250,7 +254,6 @@ test "a picture with no type wins over a later one with its ID, and words stay t
 }
 
 test "a picture that an attached message calls plain text is saved" with scenarios {
-  gif = "R0lGODlhAQABAIAAAAAAAP///yH5BAEAAAAALAAAAAABAAEAAAIBRAA7"
   picture = "Content-Type: text/plain\nContent-Transfer-Encoding: base64\n\n{gif}"
   source = """
     Content-Type: multipart/mixed; boundary=b
@@ -1048,5 +1051,210 @@ test "a note lacks an image if its background is a PDF, but not if it links to o
 
     expect body_of("notes/undated Link") is some(body)
       and body.contains(links.replace("cid:a", "menu.pdf"))
+  })
+}
+
+test "each kind of image that's missing has its own heading in the report" with scenarios {
+  markup = """
+    <img src="data:image/gif;base64,{gif}"><img src="data:image/png;base64,@">
+    <img src="https://example.com/a.gif">
+    <table background="cid:gone"></table><img src="cid:gone"><img src="cid:gone">
+    """
+
+  with_tool(() => {
+    expect run_command("- note", "Subject: Soup\n" + html(markup)) == CommandResult {
+      stdout: """
+        Saved note.html with 1 inline image.
+
+        References to parts that the message doesn't have:
+          missing-3.svg stands for "cid:gone"
+          missing-4.svg stands for "cid:gone"
+
+        Images from outside the message, which weren't fetched:
+          missing-2.svg stands for "https://example.com/a.gif"
+
+        Images that are written out in the HTML, but can't be decoded:
+          missing-1.svg stands for "data:image/png;base64,@"
+
+        """,
+    }
+  })
+}
+
+test "references name their parts from CSS, a srcset or a link, but not a comment" with scenarios {
+  markup = """
+    <img src="CID:a%40b"><p style="background:url(cid:c)"><img srcset="cid:d 2x"><img src="cid:A@b">
+    <!-- <img src="cid:e"> --><a href="cid:f">Large</a><img src="cid:g">
+    """
+
+  source = multipart("related", [
+    html(markup),
+    with_content_id("a@b", `image/png; name="a.png"`, pixel),
+    with_content_id("c", `image/png; name="c.png"`, pixel),
+    with_content_id("d", `image/png; name="d.png"`, pixel),
+    with_content_id("e", `image/png; name="e.png"`, pixel),
+    with_content_id("f", `image/png; name="f.png"`, pixel),
+    with_content_id("g", "application/zip; name=g.zip", "\nPK"),
+  ])
+
+  with_tool(() => {
+    expect run_command("- note", input: source) == CommandResult {
+      stdout: """
+        Saved note.html with 3 inline images.
+
+        References to parts that the message doesn't have:
+          missing-1.svg stands for "cid:A@b"
+
+        Images that nothing refers to, kept as attachments:
+          e.png
+
+        Other attachments:
+          f.png
+          g.zip
+
+        """,
+    }
+
+    expect body_of("note") is some(body) and body.starts_with("""
+      <img src="a.png"><p style="background:url(c.png)"><img srcset="d.png 2x"><img src="missing-1.svg">
+      <!-- &lt;img src="cid:e"> --><a href="f.png">Large</a><img src="g.zip">
+      """)
+  })
+}
+
+test "a file's name is changed if it's taken, hidden or unsafe" with scenarios {
+  pictures = ["logo.png", "LOGO.PNG", ".hidden.png", "run.exe"].map(
+    name => "Content-Type: image/png; name=\"{name}\"\n{pixel}"
+  )
+  documents = [
+    "note.html",
+    ".receipt",
+    "Invoice 01/2027.pdf",
+    "=?utf-8?Q?Invoice=0A2027.pdf?=",
+  ].map(name => "Content-Type: application/pdf; name=\"{name}\"\n\n%PDF-1.4")
+  source = multipart("mixed", [html("<p>Soup")] + pictures + documents)
+  with_tool(() => {
+    expect run_command("- note", input: source) == CommandResult {
+      stdout: """
+        Saved note.html with 0 inline images.
+
+        Images that nothing refers to, kept as attachments:
+          logo.png
+          LOGO-2.PNG
+          hidden.png
+          run.exe.png
+
+        Other attachments:
+          note-2.html
+          unnamed.receipt
+          2027.pdf
+          attachment
+
+        """,
+    }
+  })
+}
+
+test "a picture that names an attached message's PDF is reported as missing" with scenarios {
+  forwarded = "Subject: Menu\n" + multipart(
+    "mixed",
+    [
+      menu,
+      with_content_id("a", `image/png; name="later.png"`, pixel),
+      with_content_id("b", `image/png; name="leek.png"`, pixel),
+    ],
+    boundary: "inner",
+  )
+
+  source = multipart("mixed", [
+    html(`<img src="cid:a"><img src="cid:b">`),
+    "Content-Type: message/rfc822\n\n{forwarded}",
+  ])
+
+  with_tool(() => {
+    expect run_command("- note", input: source) == CommandResult {
+      stdout: """
+        Saved note.html with 1 inline image.
+
+        References to parts that the message doesn't have:
+          missing-1.svg stands for "cid:a"
+
+        Images that nothing refers to, kept as attachments:
+          later.png
+
+        Other attachments:
+          message.eml
+
+        """,
+    }
+  })
+}
+
+test "a copy may differ in line endings or HTML's last </div>, but not in a space after a comma"
+    with scenarios {
+  header = "Message-ID: <1@example.com>\nSubject: Soup\nTo: ann@example.com,bob@example.com\n"
+  recipe = "{header}\nTwo leeks\nOne onion\n"
+  contents = mailbox_of([
+    recipe,
+    "{recipe}\n\n".replace("\n", "\r\n"),
+    recipe.replace("onion", "onion</div>"),
+    header + html("<div>Two leeks</div>\n"),
+    header + html("<div>Two leeks\n"),
+    recipe.replace(",", ", "),
+  ])
+
+  with_tool(() => {
+    expect export_mbox(contents) == CommandResult {
+      stdout: """
+        Saved 4 notes from 6 messages.
+
+        Duplicates that were skipped:
+          message 2 is a copy of undated Soup
+          message 5 is a copy of undated Soup-3
+
+        """,
+    }
+  })
+}
+
+test "a short line is damage in a uuencoded block that uses backquotes" with scenarios {
+  whole = "begin 644 dot.gif\nJ1TE&.#EA`0`!`(```````/___R'Y!`$`````+``````!``$```(!1``[\n`\nend\n"
+  cut_short = "begin 644 cut.bin\nM04)#`04)#\n`\nend\n"
+  with_tool(() => {
+    expect run_command("- note", "Subject: Soup\n\nHere they are.\n{whole}{cut_short}")
+      == CommandResult {
+        exit_code: 1,
+        stdout: """
+          Saved note.html with 0 inline images.
+
+          The message is damaged, so the note may be incomplete:
+            cut.bin: a part's Base64, quoted-printable or uuencode is damaged
+
+          Images that nothing refers to, kept as attachments:
+            dot.gif
+
+          Other attachments:
+            cut.bin
+
+          """,
+        stderr: "mailnote: the note is saved, but the message is damaged\n",
+      }
+
+    expect body_of("note") is some(body)
+      and body.contains(cut_short)
+      and not body.contains("begin 644 dot.gif")
+  })
+}
+
+test "a note is damaged if its open script swallows a message that was missed" with scenarios {
+  missed = "From ann@example.com\nSubject: Two\n\n<p>Two leeks\n"
+  contents =
+    mailbox_of(["Subject: Soup\n" + html("<p>Soup<script>\n\n{missed}"), "Subject: Tea\n\nTea\n"])
+  with_tool(() => {
+    expect export_mbox(contents) == CommandResult {
+      exit_code: 1,
+      stdout: "Saved 2 notes from 2 messages.\n\nDamaged notes:\n  undated Soup\n",
+      stderr: "mailnote: the mailbox is saved, but a message is damaged or can't be read\n",
+    }
   })
 }

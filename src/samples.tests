@@ -36,11 +36,12 @@ pub fn png(id: Str, name: Str, contents: [u8]) -> Text {
   "Content-ID: <{id}>\n" + file("image/png", name, contents)
 }
 
-// `kind` is the boundary too, so a multipart can only hold those of other kinds.
-pub fn multipart(kind: Str, parts: [Text]) -> Text {
-  var source = "Content-Type: multipart/{kind}; boundary={kind}\n\n"
-  for part in parts { source.add("--{kind}\n{part}\n") }
-  source + "--{kind}--\n"
+// The boundary is `kind` unless one is given, as it has to be to nest two of one kind.
+pub fn multipart(kind: Str, parts: [Text], boundary: Str? = none) -> Text {
+  mark = boundary else kind
+  var source = "Content-Type: multipart/{kind}; boundary={mark}\n\n"
+  for part in parts { source.add("--{mark}\n{part}\n") }
+  source + "--{mark}--\n"
 }
 
 pub const from_line = "From ann@example.com Mon Jan  4 10:00:00 2027\n"
