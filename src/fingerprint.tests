@@ -1,5 +1,5 @@
 import codec
-import ./samples { file, html, multipart, plain, png }
+import ./samples { attached, file, html, multipart, plain, png }
 
 const header = """
   Message-ID: <r1@example.com>
@@ -88,7 +88,7 @@ test "a message with no ID of its own, or an empty one, has no fingerprint" {
     "Message-ID: \t\n \n{html("Soup")}",
     "Message-ID: <> \n{html("Soup")}",
     "Resent-Message-ID: <a@b>\nIn-Reply-To: <a@b>\n\nMessage-ID: <a@b>\n",
-    "Content-Type: message/rfc822\n\n{receipt}",
+    attached(receipt),
   )
 
   expect of(message.parse(source)) is none
@@ -126,7 +126,7 @@ test "nor is one whose reference means another picture" {
 
 test "nor is one that differs only in which multipart/related is around another" {
   (first, second) = (png("a", "a.png", "A"), png("a", "b.png", "B"))
-  text = "Content-Type: multipart/related; boundary=c\n\n--c\n{html("<img src=cid:a>")}\n--c--\n"
+  text = multipart("related", [html("<img src=cid:a>")], boundary: "inner")
   apart = multipart("mixed", [first, text, multipart("related", [second])])
   together = multipart("mixed", [first, multipart("related", [text, second])])
   expect not are_copies(header + apart, header + together)

@@ -1,11 +1,6 @@
 import codec
-import html as tokenizer
 import url
-import ./samples { catalog_of, html, multipart, png }
-
-fn start_tags(page: Str) -> List<tokenizer.Tag> {
-  tokenizer.tokens(page).filter_map(token => if token is :start(tag) { tag } else { none })
-}
+import ./samples { catalog_of, html, multipart, png, start_tags, tag_names }
 
 // Returns the file that a browser would open for each link, if the index is in /moved.
 fn targets(page: Str) -> List<Text> {
@@ -87,5 +82,5 @@ test "no subject or sender can break a link, or add markup" (other: Text) {
   expect targets(write(listed)) == ["file:///moved/{listed.notes[0].folder}/note.html"]
 
   plain = write(catalog_of(["Subject: a\n"]))
-  expect start_tags(write(listed)).map(tag => tag.name) == start_tags(plain).map(tag => tag.name)
+  expect tag_names(write(listed)) == tag_names(plain)
 }

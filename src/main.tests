@@ -6,7 +6,10 @@ import server/scenarios {
   CommandResult, check_all_or_nothing, check_concurrent, main_host, read_file, run_command,
   write_file,
 }
-import ./samples { after_policy, file, from_line, heading_of, html, mailbox_of, multipart, png }
+import ./samples {
+  after_policy, attached, file, from_line, heading_of, html, mailbox_of, multipart, png,
+  unclosed_multipart,
+}
 
 fn with_tool(scene: fn()) {
   soup = html("<p>Soup</p>")
@@ -255,21 +258,9 @@ test "a picture with no type wins over a later one with its ID, and words stay t
 
 test "a picture that an attached message calls plain text is saved" with scenarios {
   picture = "Content-Type: text/plain\nContent-Transfer-Encoding: base64\n\n{gif}"
-  source = """
-    Content-Type: multipart/mixed; boundary=b
-
-    --b
-    {html("<p>See below.")}
-    --b
-    Content-Type: message/rfc822
-
-    Subject: Logo
-    MIME-Version: 1.0
-    {multipart("mixed", [html("<p>Our logo"), picture])}
-    --b--
-
-    """
-
+  forwarded =
+    "Subject: Logo\nMIME-Version: 1.0\n" + multipart("mixed", [html("<p>Our logo"), picture])
+  source = multipart("mixed", [html("<p>See below."), attached(forwarded)], boundary: "outer")
   with_tool(() => {
     expect export_receipt(source) == CommandResult {
       stdout: """
@@ -346,9 +337,9 @@ test "a note can't tell the sender that it was opened, and its links still work"
 }
 
 test "a reference doesn't match an ID that has a word before its brackets" with scenarios {
-  logo = "Content-Type: image/png; name=\"logo.png\"\nContent-ID: (logo) x<a@b>\n{pixel}"
+  picture = "Content-Type: image/png; name=\"logo.png\"\nContent-ID: (logo) x<a@b>\n{pixel}"
   with_tool(() => {
-    expect export_receipt(multipart("related", [html(`<img src="cid:a@b">`), logo]))
+    expect export_receipt(multipart("related", [html(`<img src="cid:a@b">`), picture]))
       == CommandResult {
         stdout: """
           Saved note.html with 0 inline images.
@@ -372,16 +363,14 @@ fn from_shop(date: Str, subject: Str, rest: Str) -> Text {
 const monday = "Mon, 4 Jan 2027 10:00:00 +0000"
 const tuesday = "Tue, 5 Jan 2027 08:00:00 +0000"
 
-// This lacks its closing boundary.
-fn with_logo(markup: Str) -> Text {
-  logo = "Content-Type: image/png; name=logo.png\nContent-ID: <logo>\n{pixel}"
-  "Content-Type: multipart/related; boundary=b\n\n--b\n{html(markup)}\n--b\n{logo}\n"
-}
-
+const logo = with_content_id("logo", "image/png; name=logo.png", pixel)
 const web_images = `<img src="https://shop.example/a.gif"><img src="https://shop.example/b.gif">`
 
 const receipt_and_soup = mailbox_of([
-  from_shop(monday, "Your receipt", with_logo(`<img src="cid:logo">` + web_images) + "--b--\n"),
+  from_shop(monday, "Your receipt", multipart("related", [
+    html(`<img src="cid:logo">` + web_images),
+    logo,
+  ])),
   from_shop(tuesday, "Leek soup", html("<p>Two leeks.</p><img src=\"cid:logo\">\n"))
     .replace("Shop <shop@", "Bob <bob@"),
 ])
@@ -469,8 +458,8 @@ test "a mailbox's folders are named by day and subject" with scenarios {
 }
 
 test "an unreadable message is kept whole, and a damaged one is exported" with scenarios {
-  cut_short =
-    from_shop(monday, "Your receipt", with_logo(`<img src="cid:logo"><img src="cid:gone">`))
+  text = html(`<img src="cid:logo"><img src="cid:gone">`)
+  cut_short = from_shop(monday, "Your receipt", unclosed_multipart("related", [text, logo]))
   with_tool(() => {
     expect export_mbox(mailbox_of(["just words\n", cut_short])) == CommandResult {
       exit_code: 1,
@@ -562,7 +551,7 @@ fn with_id(id: Str, date: Str, subject: Str, rest: Str) -> Text {
   from_shop(date, subject, "Message-ID: {id}\n{rest}")
 }
 
-const paid = with_logo(`<p>Total 12.50 <img src="cid:logo">`) + "--b--\n"
+const paid = multipart("related", [html(`<p>Total 12.50 <img src="cid:logo">`), logo])
 const first_receipt = with_id("<r1@example.com>", monday, "Your receipt", paid)
 const leek_soup = with_id("<s1@example.com>", tuesday, "Leek soup", html("<p>Two leeks\n"))
 
@@ -669,7 +658,7 @@ test "a copy counts toward an unreadable message's place, which is never a copy"
 }
 
 test "a damaged message's copy is skipped too" with scenarios {
-  unclosed = "Content-Type: multipart/mixed; boundary=b\n\n--b\n{html("<p>Total\n")}"
+  unclosed = unclosed_multipart("mixed", [html("<p>Total")])
   damaged = with_id("<d1@example.com>", monday, "Your receipt", unclosed)
   with_tool(() => {
     expect export_mbox(mailbox_of([damaged, damaged])) == CommandResult {
@@ -721,7 +710,7 @@ table Mail  | source: Text {
   borrower  | "Subject: Soup\n" + html("<img src=cid:a><img src='../undated Soup/a.png'>\n")
   climber   | "Subject: /../../index.html\nDate: 4 Jan 2027 10:00 +0000\n" + png("a", "..", "C") + "\n"
   quoting   | "A: b\n\n{from_line}>From Ann\n\n"
-  cut_short | "Content-Type: multipart/mixed; boundary=b\n\n--b\n\nSoup\n"
+  cut_short | unclosed_multipart("mixed", ["\nSoup"])
   costly    | "A: {"b".repeat(20_000)}\n\n{"begin 6\n".repeat(200)}"
   nested    | mailbox_of(["A: b\n", "C: d\n"])
   words     | "just words\n>From Ann\n"
@@ -890,19 +879,15 @@ test "what follows the closing boundary ends the note, and tells it from a copy"
   })
 }
 
-// BOUNDARY stands for one that no other message has, since a repeated one is reported as damage.
-fn bounded(part: Str) -> Text {
-  "Content-Type: multipart/mixed; boundary=BOUNDARY\n\n--BOUNDARY\n{part}\n--BOUNDARY--\n"
-}
-
-// The ways that a message can end.
+// The ways that a message can end. BOUNDARY stands for one that no other message has, since a
+// repeated one is reported as damage.
 table Ending | source: Text {
   text       | "\nSoup\n"
   markup     | html("<html><p>Soup</html>\n")
-  parts      | bounded("\nSoup")
-  nested     | bounded(multipart("alternative", [html("<script>")]))
-  no_parts   | "Content-Type: multipart/mixed; boundary=BOUNDARY\n\n--BOUNDARY--\n"
-  attached   | "Content-Type: message/rfc822\n\n" + bounded(html("Soup"))
+  parts      | multipart("mixed", ["\nSoup"], "BOUNDARY")
+  nested     | multipart("mixed", [multipart("alternative", [html("<script>")])], "BOUNDARY")
+  no_parts   | multipart("mixed", [], "BOUNDARY")
+  attached   | attached(multipart("mixed", [html("Soup")], "BOUNDARY"))
   uuencoded  | "Content-Transfer-Encoding: x-uuencode\n\nbegin 644 a\n#04)#\n`\nend\n"
   base64     | "Content-Transfer-Encoding: base64\n\nQUJD\n"
 }
@@ -1166,10 +1151,7 @@ test "a picture that names an attached message's PDF is reported as missing" wit
     boundary: "inner",
   )
 
-  source = multipart("mixed", [
-    html(`<img src="cid:a"><img src="cid:b">`),
-    "Content-Type: message/rfc822\n\n{forwarded}",
-  ])
+  source = multipart("mixed", [html(`<img src="cid:a"><img src="cid:b">`), attached(forwarded)])
 
   with_tool(() => {
     expect run_command("- note", input: source) == CommandResult {

@@ -1,6 +1,9 @@
 import codec
 import html as tokenizer
-import ./samples { file, html, multipart, plain, png }
+import ./nesting { Multipart, Surrounding, Surroundings, Wrapping, surrounded }
+import ./samples {
+  attached, binary_multipart, file, html, multipart, plain, png, unclosed_multipart,
+}
 
 fn bodies(source: [u8]) -> List<Text> { parse(source).bodies.map(body => body.html) }
 
@@ -138,11 +141,10 @@ test "an unknown character set is reported beside other damage, in any body" {
     ("rot13", concat([[0xf0]]), mime.DecodeError.unknown_encoding),
   )
 
-  mail = parse(concat([
-    "Content-Type: multipart/mixed; boundary=b\n\n--b\n{html("<meta charset=utf-8>")}\n--b\n",
-    "Content-Type: text/html; charset=x-cyr\nContent-Transfer-Encoding: {encoding}\n\n",
-    body,
-    "\n--b--\n",
+  header = "Content-Type: text/html; charset=x-cyr\nContent-Transfer-Encoding: {encoding}"
+  mail = parse(binary_multipart("mixed", [
+    concat([html("<meta charset=utf-8>")]),
+    concat(["{header}\n\n", body]),
   ]))
 
   expect mail.damage == ["the text: {problem}", `the text: its character set, "x-cyr", isn't known`]
@@ -151,8 +153,6 @@ test "an unknown character set is reported beside other damage, in any body" {
 test "an empty image counts as damaged" {
   expect parse(png("a", "a.png", "")).parts[0].damage == "the image is empty"
 }
-
-fn attached(source: Str) -> Text { "Content-Type: message/rfc822\n\n{source}" }
 
 test "an attached message is kept whole, and its images come after the message's own" {
   inner = multipart("related", [
@@ -171,7 +171,7 @@ test "an attached message is kept whole, and its images come after the message's
 
 test "messages that are nested too deeply to search are reported" {
   wrapper = each(
-    "Content-Type: message/rfc822\n\n",
+    attached(""),
     "Content-Type: message/rfc822\nContent-Transfer-Encoding: quoted-printable\n\n",
   )
 
@@ -206,7 +206,7 @@ test "the note's own text is a part only if it has a file name" {
 }
 
 test "damage in an attached message is reported, and its images are still found" {
-  cut_short = multipart("mixed", [png("a", "a.png", "A")]).trim_suffix("--mixed--\n")
+  cut_short = unclosed_multipart("mixed", [png("a", "a.png", "A")])
   mail = parse(file("message/rfc822", "message.eml", cut_short))
   expect mail.parts.map(part => part.wanted_name) == ["message.eml", "a.png"]
   expect mail.damage == ["in an attached message: {mime.RecoverableError.missing_final_boundary}"]
@@ -228,25 +228,6 @@ table Leaf     | header: Str                                   | is_image: Bool 
   document     | "Content-Type: application/pdf; name=png.pdf" | false
 }
 
-table Multipart | subtype: Str {
-  mixed         | "mixed"
-  related       | "related"
-  alternative   | "alternative"
-  signed        | "signed"
-  digest        | "digest"
-  unknown       | "x-unknown"
-}
-
-type Wrapping = plain | global | encoded
-
-fn Wrapping.around(self, source: Str) -> Text {
-  match self {
-    :plain => attached(source)
-    :global => "Content-Type: message/global\n\n{source}"
-    :encoded => file("message/rfc822", "photo.png", source)
-  }
-}
-
 // These build a message from the inside out. `join` and `attach` take the last few parts so far.
 type Step = add(Leaf) | add_text | join(Multipart, Few) | attach(Wrapping, Few)
 type Few = Int where 1 <= it <= 3
@@ -255,10 +236,11 @@ type Steps = List<Step> where it.size <= 24
 // A part as it's sent, with the numbers of the images that are in it at any depth.
 data Built { source: Text, images: List<Int> = [] }
 
-fn joined(subtype: Str, boundary: Str, parts: [Built]) -> Built {
-  var source = "Content-Type: multipart/{subtype}; boundary={boundary}\n\n"
-  for part in parts { source.add("--{boundary}\n{part.source}\n") }
-  Built { source: source + "--{boundary}--\n", images: parts.flat_map(part => part.images) }
+fn Built.of_all(subtype: Str, parts: [Built], boundary: Str) -> Built {
+  Built {
+    source: multipart(subtype, parts.map(part => part.source), boundary),
+    images: parts.flat_map(part => part.images),
+  }
 }
 
 fn build(steps: [Step]) -> Built {
@@ -271,15 +253,15 @@ fn build(steps: [Step]) -> Built {
       }
       :add_text => Built { source: html("Cake") }
       :join(kind, count) =>
-        joined(kind.subtype, "b{at}x", parts.split_off(max(parts.size - count, 0)))
+        Built.of_all(kind.subtype, parts.split_off(max(parts.size - count, 0)), "b{at}x")
       :attach(wrapping, count) => {
-        inner = joined("mixed", "b{at}x", parts.split_off(max(parts.size - count, 0)))
+        inner = Built.of_all("mixed", parts.split_off(max(parts.size - count, 0)), "b{at}x")
         Built { source: wrapping.around(inner.source), images: inner.images }
       }
     })
   }
 
-  joined("mixed", "top", parts)
+  Built.of_all("mixed", parts, "top")
 }
 
 test "however parts are nested, each image is found once, with its own ID" (steps: Steps) {
@@ -334,31 +316,6 @@ test "a file that isn't a picture keeps its name" {
   expect part.wanted_name == "a.txt" and not part.is_image
 }
 
-// Each puts what's been built so far before (true) or after another part, or attaches it.
-type Surrounding = beside(Multipart, Sibling, Bool) | inside(Wrapping)
-type Surroundings = List<Surrounding> where it.size <= 4
-
-table Sibling | source: Str {
-  text        | "Content-Type: text/plain\n\nSoup"
-  html        | "Content-Type: text/html\n\n<img src=cid:a>"
-  namesake    | "Content-Type: image/gif\nContent-ID: <a>\n\nA"
-}
-
-fn surrounded(part: Str, surroundings: [Surrounding]) -> Text {
-  var built = Built { source: part }
-  for at, surrounding in surroundings {
-    built = match surrounding {
-      :beside(kind, sibling, is_first) => {
-        other = Built { source: sibling.source }
-        joined(kind.subtype, "b{at}x", if is_first { [built, other] } else { [other, built] })
-      }
-      :inside(wrapping) => Built { source: wrapping.around(built.source) }
-    }
-  }
-
-  built.source
-}
-
 test "wherever a picture with no type stands, it's read as if it had one" (
   surroundings: Surroundings,
   choice: u8,
@@ -381,11 +338,9 @@ test "wherever a picture with no type stands, it's read as if it had one" (
 }
 
 test "a picture with no type keeps its damage, and an ID in the message's charset" {
-  mail = parse(concat([
-    "Content-Type: multipart/mixed; boundary=b\n\n--b\nContent-Type: text/html; charset=koi8-r\n\n",
-    "\n--b\nContent-ID: <",
-    [0xd0],
-    ">\nContent-Transfer-Encoding: base64\n\nR0lGODlhAAAAA\n--b--\n",
+  mail = parse(binary_multipart("mixed", [
+    concat(["Content-Type: text/html; charset=koi8-r\n\n"]),
+    concat(["Content-ID: <", [0xd0], ">\nContent-Transfer-Encoding: base64\n\nR0lGODlhAAAAA"]),
   ]))
 
   expect mail.parts[0].label.id == "п".bytes
@@ -417,27 +372,18 @@ test "wherever words stand, they aren't a picture" (surroundings: Surroundings, 
   if surroundings.is_empty() { expect mail.bodies[0].html.contains(words) }
 }
 
-table Neighbor | source: Str {
-  text         | "Content-Type: text/plain\n\nSoup"
-  image        | "Content-Type: image/gif\n\nA"
-}
+// These leave a part in the message itself, and add no HTML.
+type BesideNoHtml = Surrounding where it is :beside(_, sibling, _) and sibling != :html
+type WithoutHtml = List<BesideNoHtml> where it.size <= 4
 
-// Each puts what's been built so far in a multipart, before (true) or after another part.
-type Layers = List<(Multipart, Neighbor, Bool)> where it.size <= 4
-
-test "wherever a message's only HTML is, it's the note's text" (layers: Layers, is_detached: Bool) {
-  var built = Built {
-    source: (if is_detached { "Content-Disposition: attachment\n" } else { "" }) + html("<b>Soup"),
-  }
-
-  for at, (kind, neighbor, is_first) in layers {
-    other = Built { source: neighbor.source }
-    built = joined(kind.subtype, "b{at}x", if is_first { [built, other] } else { [other, built] })
-  }
-
-  mail = parse(built.source)
+test "wherever a message's only HTML is, it's the note's text" (
+  surroundings: WithoutHtml,
+  is_detached: Bool,
+) {
+  part = (if is_detached { "Content-Disposition: attachment\n" } else { "" }) + html("<b>Soup")
+  mail = parse(surrounded(part, surroundings))
   expect mail.bodies.count(body => body.html == "<b>Soup") == 1
-  expect not mail.parts.any(part => part.contents == "<b>Soup".bytes)
+  expect not mail.parts.any(saved => saved.contents == "<b>Soup".bytes)
 }
 
 test "HTML stays an attachment if it has a file name, or if the message has its own" {
@@ -487,7 +433,7 @@ test "what follows the outermost closing boundary is the last text, unless it's 
     multipart("mixed", [html("Soup"), png("a", "a.png", "A")]),
     multipart("mixed", [inner]),
     multipart("mixed", [inner, png("a", "a.png", "A")]).replace("\n", "\r\n"),
-    multipart("related", [inner.cut_text("\n--mixed--").0]),
+    multipart("related", [unclosed_multipart("mixed", [html("Soup")]).trim_end()]),
   )
 
   expect bodies(source + each("", " \t\r\n\n")) == ["Soup"]

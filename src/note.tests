@@ -1,7 +1,9 @@
 import codec
 import html as tokenizer
 import url
-import ./samples { after_policy, file, heading_of, html, multipart, plain, png }
+import ./samples {
+  after_policy, attached, file, heading_of, html, multipart, plain, png, tag_names,
+}
 
 fn export(parts: [Text]) -> Note { from_message(message.parse(multipart("related", parts))) }
 
@@ -79,7 +81,7 @@ test "HTML that follows its plain version in a multipart/related is the note" {
 test "an attached message's picture doesn't displace the message's own" {
   source = multipart("mixed", [
     html("<img src=cid:x>"),
-    "Content-Type: message/rfc822\n\n" + png("x", "attached.png", "A"),
+    attached(png("x", "attached.png", "A")),
     multipart("related", [html(""), png("x", "own.png", "B")]),
   ])
 
@@ -251,7 +253,7 @@ test "a field is never markup" (scraps: List<Scrap>) {
   value = scraps.map(scrap => scrap.text).join("") + "&amp;</div>"
   mail = message.parse("{name}: =?utf-8?B?{codec.base64(value)}?=\n" + html("<p>"))
   page = from_message(mail).page
-  expect start_tags(page).filter(tag => tag != "title") == ["meta", "meta", "div", "p"]
+  expect tag_names(page).filter(tag => tag != "title") == ["meta", "meta", "div", "p"]
 
   texts = tokenizer.tokens(page).filter_map(token => if token is :text(text) { text } else { none })
   expect texts.join("").ends_with("\n{name}: {value}\n")
@@ -337,11 +339,7 @@ test "matches a model of the spec" (pictures: List<Picture>, references: List<(I
 
 test "a <plaintext> doesn't swallow the attachments" {
   exported = export([html("<plaintext>Soup"), png("a", "a.png", "A")])
-  expect start_tags(exported.page).has("a")
-}
-
-fn start_tags(page: Str) -> List<Text> {
-  tokenizer.tokens(page).filter_map(token => if token is :start(tag) { tag.name } else { none })
+  expect tag_names(exported.page).has("a")
 }
 
 test "SVG that one body leaves open doesn't change how the next is read" {
@@ -351,7 +349,7 @@ test "SVG that one body leaves open doesn't change how the next is read" {
   )
 
   source = multipart("mixed", [html(first), html(second), png("a", "a.png", "A")])
-  tags = start_tags(from_message(message.parse(source)).page)
+  tags = tag_names(from_message(message.parse(source)).page)
   expect tags.has("a") and not tags.has("img")
 }
 
@@ -362,7 +360,7 @@ test "a <noscript> can't hide a picture or a redirect" {
 
   // A browser that has scripts turned on skips to this end tag, whatever the policy says.
   (_, some(rest)) = page.cut_text("</noscript>") else panic("no end tag")
-  expect start_tags(rest) == []
+  expect tag_names(rest) == []
 }
 
 table Scrap   | text: Str {
@@ -429,7 +427,7 @@ test "however broken the HTML, each img names a saved file" (bodies: List<List<S
 test "whatever a body leaves open, what follows is read as HTML" (body: List<Scrap>) {
   // Only HTML takes the first of these for a comment, and the second for text.
   probe = "<![CDATA[><u>]]></title></foreignObject></mtext><xmp><s></xmp>"
-  tags = start_tags(export_scraps([body]).page + probe)
+  tags = tag_names(export_scraps([body]).page + probe)
   expect tags.last_items(2) == ["u", "xmp"]
 }
 
@@ -539,8 +537,8 @@ test "a missed message that HTML would drop is reported as damage" {
 
 test "HTML in a nested multipart/related shows the picture of the one around it" {
   leek = multipart("related", [html(`Leek <img src="cid:1">`), png("1", "leek.png", "L")])
-  inner = multipart("related", [html(`Beet <img src="cid:1">`)]).replace("-related", "-c")
-  beet = multipart("related", [inner.replace("=related", "=c"), png("1", "beet.png", "B")])
+  inner = multipart("related", [html(`Beet <img src="cid:1">`)], boundary: "inner")
+  beet = multipart("related", [inner, png("1", "beet.png", "B")])
   exported = from_message(message.parse(multipart("mixed", [leek, beet])))
   expect exported.body() == "Leek <img src=\"leek.png\">\n<hr>\nBeet <img src=\"beet.png\">"
   expect exported.report == "Saved note.html with 2 inline images.\n"
@@ -564,9 +562,9 @@ fn grow(shape: Shape, edit count: Int) -> Tree {
   match shape {
     :text => Tree { source: html("Dish {number}<img src=cid:a>"), texts: [(number, none)] }
     :picture => Tree { source: png("a", "{number}.png", "A"), own: [number] }
-    :mixed(shapes) => grow_multipart("mixed", shapes, edit count)
+    :mixed(shapes) => grow_all("mixed", shapes, edit count)
     :related(shapes) => {
-      tree = grow_multipart("related", shapes, edit count)
+      tree = grow_all("related", shapes, edit count)
       pictures = tree.own + tree.nested
       texts = tree.texts.map(((text, shown)) => (text, shown else pictures.first()))
       Tree { source: tree.source, nested: pictures, texts }
@@ -574,19 +572,15 @@ fn grow(shape: Shape, edit count: Int) -> Tree {
   }
 }
 
-fn grow_multipart(kind: Str, shapes: [Shape], edit count: Int) -> Tree {
+fn grow_all(kind: Str, shapes: [Shape], edit count: Int) -> Tree {
   boundary = "b{count}x"
-  var tree = Tree { source: "Content-Type: multipart/{kind}; boundary={boundary}\n\n" }
-  for shape in shapes {
-    inner = grow(shape, edit count)
-    tree.source.add("--{boundary}\n{inner.source}\n")
-    tree.own += inner.own
-    tree.nested += inner.nested
-    tree.texts += inner.texts
+  trees = shapes.map(shape => grow(shape, edit count))
+  Tree {
+    source: multipart(kind, trees.map(tree => tree.source), boundary),
+    own: trees.flat_map(tree => tree.own),
+    nested: trees.flat_map(tree => tree.nested),
+    texts: trees.flat_map(tree => tree.texts),
   }
-
-  tree.source.add("--{boundary}--\n")
-  tree
 }
 
 type Sibling = picture | bundle | other_body | deep_bundle | picture_after_bundle
@@ -668,11 +662,7 @@ test "however an image is asked for, it never gets a part that isn't a picture, 
 test "nor does it get such a part of an attached message, or a namesake that follows it" {
   parts: List<Text> = [each_non_picture().0, png("a", "later.png", "A")]
   messages = each(parts, [multipart("mixed", parts)])
-  exported = export(
-    [html("<img src=cid:a>")]
-      + messages.map(source => { "Content-Type: message/rfc822\n\n{source}" })
-  )
-
+  exported = export([html("<img src=cid:a>")] + messages.map(source => attached(source)))
   expect exported.body().starts_with(`<img src="missing-1.svg">`)
   expect exported.report.contains(`missing-1.svg stands for "cid:a"`)
   expect exported.links.parts.filter_map(part => if part.is_image { part.name } else { none })

@@ -1,5 +1,6 @@
-// Builds mail for the tests.
+// Builds mail for the tests, and reads the pages that are made from it.
 import codec
+import html as tokenizer
 import ./catalog { Catalog }
 import ./fingerprint
 import ./message
@@ -10,6 +11,12 @@ pub fn after_policy(page: Str) -> Str {
   policy = page.cut_text(`<meta http-equiv="Content-Security-Policy"`).1 else panic("no policy")
   policy.cut_text(">\n").1 else panic("the policy doesn't end")
 }
+
+pub fn start_tags(page: Str) -> List<tokenizer.Tag> {
+  tokenizer.tokens(page).filter_map(token => if token is :start(tag) { tag } else { none })
+}
+
+pub fn tag_names(page: Str) -> List<Text> { start_tags(page).map(tag => tag.name) }
 
 // Returns the markup that shows these lines above a note's text. They have to be escaped already.
 pub fn heading_of(lines: [Text]) -> Text {
@@ -36,12 +43,25 @@ pub fn png(id: Str, name: Str, contents: [u8]) -> Text {
   "Content-ID: <{id}>\n" + file("image/png", name, contents)
 }
 
+pub fn attached(source: Str) -> Text { "Content-Type: message/rfc822\n\n{source}" }
+
 // The boundary is `kind` unless one is given, as it has to be to nest two of one kind.
 pub fn multipart(kind: Str, parts: [Text], boundary: Str? = none) -> Text {
+  source = binary_multipart(kind, parts.map(part => copy part.bytes), boundary)
+  source.into_text() else panic("every part is text")
+}
+
+// Works as `multipart` does, for parts that may not be UTF-8.
+pub fn binary_multipart(kind: Str, parts: [List<u8>], boundary: Str? = none) -> List<u8> {
   mark = boundary else kind
-  var source = "Content-Type: multipart/{kind}; boundary={mark}\n\n"
-  for part in parts { source.add("--{mark}\n{part}\n") }
-  source + "--{mark}--\n"
+  var source = concat(["Content-Type: multipart/{kind}; boundary={mark}\n\n"])
+  for part in parts { source += concat(["--{mark}\n", part, "\n"]) }
+  source + concat(["--{mark}--\n"])
+}
+
+// Returns a multipart without its closing boundary, as if it had been cut short.
+pub fn unclosed_multipart(kind: Str, parts: [Text]) -> Text {
+  multipart(kind, parts).trim_suffix("--{kind}--\n")
 }
 
 pub const from_line = "From ann@example.com Mon Jan  4 10:00:00 2027\n"
