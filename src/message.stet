@@ -1,8 +1,9 @@
 // Reads a mail message into the pieces that a note is made from.
-import system
 import extra/mime
+import ./charsets
 import ./cid
 import ./formats
+import ./mime_tree { is_html, limits }
 import ./short_blocks
 
 pub data Message {
@@ -42,7 +43,6 @@ TooCostly is Shown {
 }
 
 const max_growth = 100
-const limits = mime.Limits { max_header_bytes: system.no_limit, max_parts: system.no_limit }
 
 pub fn parse(source: [u8]) -> Message {
   var (root, problems) = mime.parse(source, limits)
@@ -218,63 +218,10 @@ fn find_groups(part: mime.Part, around: [Int], edit groups: Map<Int, cid.Groups>
 }
 
 fn Message.add_body(edit self, part: mime.Part, take groups: cid.Groups) {
-  unknown = charset_to_report(part)
-
-  // Text that names no charset is read by a guess, which only counts as damage if it shows.
-  var text = part.text_strict() catch e {
-    guessed = guess_text(part)
-    if e is mime.DecodeError(_) or (unknown is none and guessed.contains("\u{fffd}")) {
-      @damage.push("the text: {e}")
-    }
-
-    guessed
-  }
-
-  if unknown is some(name) {
-    @damage.push("the text: its character set, \"{name}\", isn't known")
-  }
-
-  // ISO-2022-JP passes for UTF-8, but shows itself by its escapes.
-  if text.has(0x1b) { text = guess_text(part) }
-
+  text = charsets.decode(part, edit @damage)
   html = if is_html(part) { text } else { plain_as_html(text) }
   @bodies.push(Body { html, groups })
 }
-
-// Some mail programs label all text as US-ASCII. That mustn't overrule the HTML's own charset.
-fn guess_text(part: mime.Part) -> Text {
-  label = part.headers.param_lossy("content-type", "charset") else ""
-  if not label.equals_no_case_ascii("us-ascii") { return part.text_lossy() }
-  mime.decode_web_page_lossy(part.decoded_body_lossy(), part.headers.content_type())
-}
-
-// Returns the charset in a text's header if it isn't known, and nothing makes up for that.
-fn charset_to_report(part: mime.Part) -> Text? {
-  name = try part.headers.param_lossy("content-type", "charset")
-  if part.decoded_body_lossy().utf8() is not none or not is_unknown_charset(name) { return none }
-  if is_html(part) and has_known_meta_charset(part.text_lossy()) { none } else { name }
-}
-
-fn is_unknown_charset(name: Str) -> Bool {
-  // The library takes these for no name at all.
-  if name.lower_ascii() is "unknown" | "unknown-8bit" | "x-unknown" { return true }
-
-  // An empty text can only be refused for its charset's name.
-  header = "Content-Type: text/plain; charset*=utf-8''{name.percent_encode()}\n\n"
-  _ = mime.parse(header, limits).0.text_strict() catch _ { return true }
-  false
-}
-
-fn has_known_meta_charset(html: Str) -> Bool {
-  // The first tag rules out an XML declaration, and the last byte rules out plain UTF-8.
-  _ = mime.decode_web_page_strict(concat(["<html>", html, [0xff]]), "text/html") catch e {
-    return e is not mime.DecodeError(:no_charset)
-  }
-
-  true
-}
-
-fn is_html(part: mime.Part) -> Bool { part.headers.content_type() == "text/html" }
 
 fn plain_as_html(text: Str) -> Text {
   var html = `<div style="white-space: pre-wrap">`
