@@ -2,9 +2,10 @@
 import extra/mime
 import ./charsets
 import ./cid
+import ./epilogue
 import ./formats
 import ./mime_tree { is_html, limits }
-import ./short_blocks
+import ./uuencode
 
 pub data Message {
   subject: Text?,
@@ -36,14 +37,6 @@ NotMail is Shown {
   fn text(self) -> LogLine { "it isn't a mail message, since it has no header" }
 }
 
-pub type TooCostly {}
-
-TooCostly is Shown {
-  fn text(self) -> LogLine { "it has a long header before too many tiny uuencoded files" }
-}
-
-const max_growth = 100
-
 pub fn parse(source: [u8]) -> Message {
   var (root, problems) = mime.parse(source, limits)
   if root.headers.fields().is_empty() { fail NotMail {} }
@@ -57,14 +50,14 @@ pub fn parse(source: [u8]) -> Message {
   }
 
   label_pictures(edit root)
-  check_cost(root)
+  uuencode.check_cost(root)
 
   var groups = Map<Int, cid.Groups>()
   find_groups(root, [], edit groups)
 
   for problem in problems { mail.damage.push("{problem}") }
   var lacks_html = true
-  short_blocks.for_each_text(root, part => {
+  uuencode.for_each_text(root, part => {
     mail.add_body(part, groups.get(part.start) else [])
     if is_html(part) { lacks_html = false }
   })
@@ -83,43 +76,11 @@ pub fn parse(source: [u8]) -> Message {
   var spent_ids = Set<List<u8>>()
   for part in attachments { mail.add_images_within(part, 1, edit spent_ids) }
 
-  // In a mailbox, this may be a whole message whose From line wasn't recognized.
-  rest = epilogue_of(root)
-  if not rest.trim().is_empty() {
-    text = mime.decode_web_page_lossy(rest, "text/plain")
+  if epilogue.text_of(root) is some(text) {
     mail.bodies.push(Body { html: plain_as_html(text), groups: [] })
   }
 
   mail
-}
-
-// Returns what follows the line that closes a message's body, which the library passes over.
-fn epilogue_of(root: mime.Part) -> [u8] {
-  if not root.is_multipart {
-    is_uuencoded = root.headers.transfer_encoding() == :uuencode
-    return if is_uuencoded { after_line(root.body, "end") } else { [] }
-  }
-
-  // An inner multipart may have the same boundary, so go by where the last part ends.
-  if root.parts.last() is some(last) {
-    return root.body[last.end - root.body_start..].trim_start().cut('\n').1 else []
-  }
-
-  boundary = root.headers.param_lossy("content-type", "boundary") else return []
-  after_line(root.body, "--{boundary}--")
-}
-
-// Returns nothing if `text` has no such line.
-fn after_line(text: [u8], wanted: Str) -> [u8] {
-  from text
-
-  var rest = text
-  while rest.cut('\n') is (line, some(after)) {
-    if line.trim_end() == wanted.bytes { return after }
-    rest = after
-  }
-
-  []
 }
 
 // `Headers.get` would convert the bytes, and could make two IDs alike.
@@ -148,23 +109,6 @@ fn label_pictures(edit part: mime.Part) {
   for edit inner in part.parts { label_pictures(edit inner) }
 }
 
-// The library copies a text's header for each file that's uuencoded in it. This fails if the copies
-// would be many times the size of the text itself.
-fn check_cost(part: mime.Part) {
-  for inner in part.parts { check_cost(inner) }
-  if part.headers.content_type() != "text/plain" { return }
-
-  var files = 0
-  for line in part.body.split('\n') {
-    if line.strip_prefix("begin ") is some(['0'..='9', ..]) { files += 1 }
-  }
-
-  header_size = part.headers.raw.size
-  if i128(files) * header_size > i128(header_size + part.body.size) * max_growth {
-    fail TooCostly {}
-  }
-}
-
 // If `part` is an attached message, adds its images, and those of the messages attached to it.
 // `spent_ids` has the IDs of those messages' parts so far that are never images. Such a part isn't
 // added, so a later image has to lose that ID, or it would be shown in the part's place.
@@ -186,7 +130,7 @@ fn Message.add_images_within(
   decoded = part.decoded_body_lossy()
   var (attached, problems) = mime.parse(decoded, limits)
   label_pictures(edit attached)
-  check_cost(attached)
+  uuencode.check_cost(attached)
   for problem in problems { @damage.push_unique("in an attached message: {problem}") }
   @add_images_of(attached, depth, edit spent_ids)
 }
@@ -223,7 +167,7 @@ fn Message.add_body(edit self, part: mime.Part, take groups: cid.Groups) {
   @bodies.push(Body { html, groups })
 }
 
-fn plain_as_html(text: Str) -> Text {
+pub fn plain_as_html(text: Str) -> Text {
   var html = `<div style="white-space: pre-wrap">`
   html.add_html_escaped(text)
   html + "</div>"

@@ -43,6 +43,12 @@ pub fn png(id: Str, name: Str, contents: [u8]) -> Text {
   "Content-ID: <{id}>\n" + file("image/png", name, contents)
 }
 
+// Returns plain text with `files` uuencoded pictures in it, each of about `lines` lines.
+pub fn uuencoded(header_size: Int, files: Int, lines: Int) -> Text {
+  picture = "begin 644 a.png\n{"M{"04)#".repeat(15)}\n".repeat(lines)}#04)#\n`\nend\n"
+  "Received: {"a".repeat(header_size)}\n\n{"Soup\n{picture}".repeat(files)}"
+}
+
 pub fn attached(source: Str) -> Text { "Content-Type: message/rfc822\n\n{source}" }
 
 // The boundary is `kind` unless one is given, as it has to be to nest two of one kind.

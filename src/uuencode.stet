@@ -1,12 +1,40 @@
-// Keeps a uuencoded block in a message's text if it has a short line, since it may be only words.
-//
-// The library takes every block out of the text, and pads a short line without complaint.
+// Makes up for how the library reads uuencode, which it otherwise finds and decodes by itself.
 import extra/mime
+
+pub const end_line = "end"
+
+pub fn is_encoding_of(part: mime.Part) -> Bool { part.headers.transfer_encoding() == :uuencode }
+
+pub type TooCostly {}
+
+TooCostly is Shown {
+  fn text(self) -> LogLine { "it has a long header before too many tiny uuencoded files" }
+}
+
+const max_growth = 100
+
+// The library copies a text's header for each file that's uuencoded in it. This fails if the copies
+// would be many times the size of the text itself. Any line that may begin a file counts as one.
+pub fn check_cost(part: mime.Part) {
+  for inner in part.parts { check_cost(inner) }
+  if part.headers.content_type() != "text/plain" { return }
+
+  var files = 0
+  for line in part.body.split('\n') {
+    if line.strip_prefix("begin ") is some(['0'..='9', ..]) { files += 1 }
+  }
+
+  header_size = part.headers.raw.size
+  if i128(files) * header_size > i128(header_size + part.body.size) * max_growth {
+    fail TooCostly {}
+  }
+}
 
 // A stretch of the message, by its offsets.
 data Span { start: Size, end: Size }
 
-// Visits the parts that `body_parts` returns for HTML, but without taking out such blocks.
+// Visits the parts that `body_parts` returns for HTML, but leaves a block in its text if it has a
+// short line, since it may be only words. The library would take it out, and pad that line.
 pub fn for_each_text(root: mime.Part, visit: fn(mime.Part)) {
   var masked = copy root, kept = Map<Int, List<Span>>()
   mask(edit masked, edit kept)
@@ -35,7 +63,7 @@ fn mask(edit part: mime.Part, edit kept: Map<Int, List<Span>>) {
   var spans = List<Span>(), start = part.body_start, has_short_block = false
   for file in part.attachments() {
     // The part itself is among these if it's a file. A block has no header in the message.
-    if file.start < file.body_start or file.headers.transfer_encoding() != :uuencode { continue }
+    if file.start < file.body_start or not is_encoding_of(file) { continue }
     if has_short_line(file.body) {
       has_short_block = true
     } else {
@@ -53,7 +81,7 @@ fn mask(edit part: mime.Part, edit kept: Map<Int, List<Span>>) {
 fn has_short_line(block: [u8]) -> Bool {
   for written in (block.cut('\n').1 else []).split('\n') {
     line = written.strip_suffix("\r") else written
-    if line.is_empty() or line.trim_end() == "end".bytes { continue }
+    if line.is_empty() or line.trim_end() == end_line.bytes { continue }
     promised = Int(line[0] -% ' ') % 64
     if line.size - 1 < promised.ceil_div(3) * 4 { return true }
   }
