@@ -49,16 +49,13 @@ pub fn parse(source: [u8]) -> Message {
     id: id_in(root.headers),
   }
 
-  label_pictures(edit root)
-  uuencode.check_cost(root)
-
-  var groups = Map<Int, cid.Groups>()
-  find_groups(root, [], edit groups)
+  mime_tree.prepare(edit root)
+  nesting = mime_tree.Nesting.new(root)
 
   for problem in problems { mail.damage.push("{problem}") }
   var lacks_html = true
   uuencode.for_each_text(root, part => {
-    mail.add_body(part, groups.get(part.start) else [])
+    mail.add_body(part, nesting.groups_around(part))
     if is_html(part) { lacks_html = false }
   })
 
@@ -67,9 +64,9 @@ pub fn parse(source: [u8]) -> Message {
   for part in attachments {
     // Some senders put their HTML where the standard doesn't count it as the message's text.
     if lacks_html and is_html(part) and part.headers.file_name() is none {
-      mail.add_body(part, groups.get(part.start) else [])
+      mail.add_body(part, nesting.groups_around(part))
     } else {
-      mail.parts.push(as_file(part, groups.get(part.start) else []))
+      mail.parts.push(as_file(part, nesting.groups_around(part)))
     }
   }
 
@@ -89,24 +86,6 @@ fn id_in(headers: mime.Headers) -> List<u8>? {
   field = try fields.first_where(named => named.name.equals_no_case_ascii("message-id"))
   id = field.unfolded_value()
   if id is [] | ['<', '>'] { none } else { id }
-}
-
-// Gives an image's header to each picture that was sent with no name, and with no type or as plain
-// text. The library goes by headers alone, so it would show that as text, or leave it out.
-fn label_pictures(edit part: mime.Part) {
-  is_unlabeled = part.headers.file_name() is none
-    and (part.headers.content_type() == "text/plain" or part.headers.get("content-type") is none)
-  if is_unlabeled and formats.binary_picture_type(part.decoded_body_lossy()) is some(media_type) {
-    var header = concat(["Content-Type: {media_type}\n"])
-    for name in ["Content-ID", "Content-Transfer-Encoding"] {
-      if part.headers.get(name) is some(value) { header += concat(["{name}: ", value, "\n"]) }
-    }
-
-    part.headers = mime.Headers.parse(header)
-    part.parts.clear()  // In a digest, a part with no type was read as a message.
-  }
-
-  for edit inner in part.parts { label_pictures(edit inner) }
 }
 
 // If `part` is an attached message, adds its images, and those of the messages attached to it.
@@ -129,8 +108,7 @@ fn Message.add_images_within(
   // One that has a transfer encoding hasn't been parsed yet.
   decoded = part.decoded_body_lossy()
   var (attached, problems) = mime.parse(decoded, limits)
-  label_pictures(edit attached)
-  uuencode.check_cost(attached)
+  mime_tree.prepare(edit attached)
   for problem in problems { @damage.push_unique("in an attached message: {problem}") }
   @add_images_of(attached, depth, edit spent_ids)
 }
@@ -151,14 +129,6 @@ fn Message.add_images_of(
     if file.is_image { @parts.push(file) }
     @add_images_within(part, depth + 1, edit spent_ids)
   }
-}
-
-// Maps the offset of each part that's in a multipart/related to those that are around it.
-fn find_groups(part: mime.Part, around: [Int], edit groups: Map<Int, cid.Groups>) {
-  if not around.is_empty() { groups[part.start] = around }
-  var inside: cid.Groups = copy around
-  if part.headers.content_type() == "multipart/related" { inside.insert(0, part.start) }
-  for inner in part.parts { find_groups(inner, inside, edit groups) }
 }
 
 fn Message.add_body(edit self, part: mime.Part, take groups: cid.Groups) {

@@ -43,6 +43,19 @@ pub fn png(id: Str, name: Str, contents: [u8]) -> Text {
   "Content-ID: <{id}>\n" + file("image/png", name, contents)
 }
 
+// The first bytes of real files.
+pub fn picture_starts() -> List<List<u8>> {
+  [
+    concat([[0x89], "PNG\r\n\u{1a}\n"]),
+    concat([[0xff, 0xd8, 0xff, 0xe0], "\u{0}\u{10}JFIF"]),
+    concat(["GIF87a"]),
+    concat(["GIF89a"]),
+    concat(["RIFF\u{1a}\u{0}\u{0}\u{0}WEBPVP8L"]),
+    concat([`<svg xmlns="http://www.w3.org/2000/svg"/>`]),
+    concat(["\u{feff}<?xml version='1.0'?>\n<!-- a -->\n<!DOCTYPE svg [<!ENTITY a 'b'>]>\n<svg/>"]),
+  ]
+}
+
 // Returns plain text with `files` uuencoded pictures in it, each of about `lines` lines.
 pub fn uuencoded(header_size: Int, files: Int, lines: Int) -> Text {
   picture = "begin 644 a.png\n{"M{"04)#".repeat(15)}\n".repeat(lines)}#04)#\n`\nend\n"
