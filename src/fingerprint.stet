@@ -3,7 +3,8 @@
 // An ID isn't enough, since a sender may use one twice and a delivery may be cut short. So a
 // fingerprint also covers all that a note is made from.
 import sha256 { Sha256 }
-import ./message { Message, Part }
+import ./message { Message }
+import ./parts { Part }
 
 pub type Fingerprint = [u8; 32]
 

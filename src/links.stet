@@ -3,7 +3,7 @@ import ./cid
 import ./data_url
 import ./folder { Folder }
 import ./formats
-import ./message { Part }
+import ./parts { Part }
 import ./reference { Purpose, Reference, Target }
 
 const picture_placeholder: [u8] = embed "picture_placeholder.svg"

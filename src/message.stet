@@ -1,10 +1,11 @@
 // Reads a mail message into the pieces that a note is made from.
 import extra/mime
+import ./attached_messages
 import ./charsets
 import ./cid
 import ./epilogue
-import ./formats
 import ./mime_tree { is_html, limits }
+import ./parts { Part }
 import ./uuencode
 
 pub data Message {
@@ -21,16 +22,6 @@ pub data Message {
 // A stretch of the message's own text, as HTML. Some mail programs send several.
 pub data Body { html: Text, groups: cid.Groups }
 
-// A picture or another file that came with the message. `wanted_name` may be unsafe, or taken.
-pub data Part {
-  label: cid.Label,
-  wanted_name: Text,
-  is_image: Bool,
-  is_never_image: Bool,  // If neither is true, a browser may still be able to show it.
-  contents: List<u8>,    // as much as could be decoded
-  damage: Text?,
-}
-
 pub type NotMail {}
 
 NotMail is Shown {
@@ -39,45 +30,33 @@ NotMail is Shown {
 
 pub fn parse(source: [u8]) -> Message {
   var (root, problems) = mime.parse(source, limits)
-  if root.headers.fields().is_empty() { fail NotMail {} }
-
-  var mail = Message {
-    subject: root.headers.get_text("subject"),
-    sender: root.headers.get_text("from"),
-    recipients: root.headers.get_text("to"),
-    date: root.headers.get_text("date"),
-    id: id_in(root.headers),
-  }
+  var mail = Message.from_header(root.headers)  // Preparing the tree may replace this header.
+  for problem in problems { mail.damage.push("{problem}") }
 
   mime_tree.prepare(edit root)
-  nesting = mime_tree.Nesting.new(root)
-
-  for problem in problems { mail.damage.push("{problem}") }
-  var lacks_html = true
-  uuencode.for_each_text(root, part => {
-    mail.add_body(part, nesting.groups_around(part))
-    if is_html(part) { lacks_html = false }
-  })
-
-  // The message's own parts come first, so that they win if an attached message repeats an ID.
   attachments = root.attachments()
-  for part in attachments {
-    // Some senders put their HTML where the standard doesn't count it as the message's text.
-    if lacks_html and is_html(part) and part.headers.file_name() is none {
-      mail.add_body(part, nesting.groups_around(part))
-    } else {
-      mail.parts.push(as_file(part, nesting.groups_around(part)))
-    }
-  }
+  mail.add_own_contents(root, attachments)
 
-  var spent_ids = Set<List<u8>>()
-  for part in attachments { mail.add_images_within(part, 1, edit spent_ids) }
+  // These come after the message's own parts, which then win if an ID is repeated.
+  mail.parts.append(attached_messages.images_in(attachments, edit mail.damage))
 
   if epilogue.text_of(root) is some(text) {
     mail.bodies.push(Body { html: plain_as_html(text), groups: [] })
   }
 
   mail
+}
+
+fn Message.from_header(headers: mime.Headers) -> Message {
+  if headers.fields().is_empty() { fail NotMail {} }
+
+  Message {
+    subject: headers.get_text("subject"),
+    sender: headers.get_text("from"),
+    recipients: headers.get_text("to"),
+    date: headers.get_text("date"),
+    id: id_in(headers),
+  }
 }
 
 // `Headers.get` would convert the bytes, and could make two IDs alike.
@@ -88,46 +67,22 @@ fn id_in(headers: mime.Headers) -> List<u8>? {
   if id is [] | ['<', '>'] { none } else { id }
 }
 
-// If `part` is an attached message, adds its images, and those of the messages attached to it.
-// `spent_ids` has the IDs of those messages' parts so far that are never images. Such a part isn't
-// added, so a later image has to lose that ID, or it would be shown in the part's place.
-fn Message.add_images_within(
-  edit self,
-  part: mime.Part,
-  depth: Int,
-  edit spent_ids: Set<List<u8>>,
-) {
-  if not formats.is_message(part.headers.content_type()) { return }
-  if depth > limits.max_depth {
-    @damage.push_unique("{mime.RecoverableError.too_deep}")
-    return
-  }
+// Adds the message's texts as bodies, and its attachments as parts.
+fn Message.add_own_contents(edit self, root: mime.Part, attachments: [mime.Part]) {
+  nesting = mime_tree.Nesting.new(root)
+  var lacks_html = true
+  uuencode.for_each_text(root, part => {
+    @add_body(part, nesting.groups_around(part))
+    if is_html(part) { lacks_html = false }
+  })
 
-  if part.parts.first() is some(attached) { return @add_images_of(attached, depth, edit spent_ids) }
-
-  // One that has a transfer encoding hasn't been parsed yet.
-  decoded = part.decoded_body_lossy()
-  var (attached, problems) = mime.parse(decoded, limits)
-  mime_tree.prepare(edit attached)
-  for problem in problems { @damage.push_unique("in an attached message: {problem}") }
-  @add_images_of(attached, depth, edit spent_ids)
-}
-
-fn Message.add_images_of(
-  edit self,
-  attached: mime.Part,
-  depth: Int,
-  edit spent_ids: Set<List<u8>>,
-) {
-  for part in attached.attachments() {
-    var file = as_file(part, [])
-    if file.label.id is some(id) {
-      if file.is_never_image { spent_ids.add(id) }
-      if spent_ids.has(id) { file.label.id = none }
+  for part in attachments {
+    // Some senders put their HTML where the standard doesn't count it as the message's text.
+    if lacks_html and is_html(part) and part.headers.file_name() is none {
+      @add_body(part, nesting.groups_around(part))
+    } else {
+      @parts.push(Part.new(part, nesting.groups_around(part)))
     }
-
-    if file.is_image { @parts.push(file) }
-    @add_images_within(part, depth + 1, edit spent_ids)
   }
 }
 
@@ -141,22 +96,4 @@ pub fn plain_as_html(text: Str) -> Text {
   var html = `<div style="white-space: pre-wrap">`
   html.add_html_escaped(text)
   html + "</div>"
-}
-
-fn as_file(part: mime.Part, take groups: cid.Groups) -> Part {
-  id = part.headers.get("content-id").map(field => copy cid.of_field(field))
-
-  var damage: Text? = none
-  contents = part.decoded_body_strict() catch e {
-    damage = "{e}"
-    part.decoded_body_lossy()
-  }
-
-  name = part.headers.file_name()
-  media_type = formats.type_of_part(part.headers.content_type(), name, contents)
-  wanted_name = formats.file_name(media_type, name)
-  is_never_image = formats.is_never_image(part.headers.content_type(), contents)
-  is_image = not is_never_image and formats.is_image(media_type, name else "")
-  if is_image and contents.is_empty() { damage = damage else "the image is empty" }
-  Part { label: cid.Label { id, groups }, wanted_name, is_image, is_never_image, contents, damage }
 }

@@ -1,5 +1,6 @@
 import ./message
 import ./note
+import ./parts { Part }
 import ./samples { catalog_of, file, html, multipart, png }
 
 fn report_on(parts: [Text]) -> Text {
@@ -44,7 +45,7 @@ test "an address can't control the terminal" {
 
 test "nor can a file's name, or what's said about damage" {
   parts = message.parse(png("a", "a.png", "A")).parts
-  renamed = message.Part { ..parts[0], wanted_name: "a\n\u{202e}\u{2028}\u{9b}.png" }
+  renamed = Part { ..parts[0], wanted_name: "a\n\u{202e}\u{2028}\u{9b}.png" }
   expect write(Links.new([renamed]), []).ends_with(":\n  a____.png\n")
   expect write(Links.new([]), ["a\n\u{1b}b"]).ends_with(":\n  a\u{fffd}\u{fffd}b\n")
 }
