@@ -42,11 +42,11 @@ fn Images.add_from(edit self, attached: mime.Part, depth: Int, edit damage: List
   for part in attached.attachments() {
     var file = Part.new(part, [])
     if file.label.id is some(id) {
-      if file.is_never_image { @spent_ids.add(id) }
+      if file.kind == :never_image { @spent_ids.add(id) }
       if @spent_ids.has(id) { file.label.id = none }
     }
 
-    if file.is_image { @images.push(file) }
+    if file.kind == :image { @images.push(file) }
     @search(part, depth + 1, edit damage)
   }
 }

@@ -45,7 +45,7 @@ fn Digest.add_part(edit self, part: Part) {
   @add(part.label.id)
   @add_groups(part.label.groups)
   @add(part.wanted_name)
-  @add("{part.is_image} {part.is_never_image}")
+  @add(part.kind.name)
   @add(part.damage)
   if part.contents.has(0) { @add(part.contents) } else { @add_text(part.contents) }
 }

@@ -71,15 +71,26 @@ pub fn binary_picture_type(contents: [u8]) -> Text? {
   if format != :svg { format.media_type() } else { none }
 }
 
+// Whether a part may stand where the HTML asks for a picture.
+pub type Kind =
+  | image
+  | never_image  // It's plainly something else, even if its type or its name says otherwise.
+  | other        // It isn't known to be an image, but a browser may still be able to show it.
+
+// `labeled` is the type that the sender gave, and `media_type` is the one that it's saved as.
+pub fn kind_of(labeled: Str, media_type: Str, name: Str?, contents: [u8]) -> Kind {
+  if is_never_image(labeled, contents) { return :never_image }
+  if is_image(media_type, name else "") { :image } else { :other }
+}
+
 // Some mail programs send every file as application/octet-stream, so the name counts too.
-pub fn is_image(media_type: Str, name: Str) -> Bool {
+fn is_image(media_type: Str, name: Str) -> Bool {
   if is_message(media_type) { return false }
   media_type.starts_with("image/") or format_of_name(name) is not none
 }
 
-// Whether a part is plainly something else, even if its type or its name says that it's an image.
 // Thunderbird gives this type to the notice that it leaves in place of a deleted file.
-pub fn is_never_image(labeled: Str, contents: [u8]) -> Bool {
+fn is_never_image(labeled: Str, contents: [u8]) -> Bool {
   start = contents.trim_start().first_items("<!doctype html".size).lower_ascii()
   labeled == "text/x-moz-deleted"
     or start.starts_with("%pdf")

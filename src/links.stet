@@ -14,10 +14,10 @@ const backdrop_placeholder = `<svg xmlns="http://www.w3.org/2000/svg" width="1" 
 // The most that the HTML does with a part.
 pub type Usage = unreferenced | linked | shown
 
-pub data SavedPart { name: Text, is_image: Bool, is_never_image: Bool, usage: Usage }
+pub data SavedPart { name: Text, kind: formats.Kind, usage: Usage }
 
 // Whether the note has to link to this part, since it wouldn't be seen otherwise.
-pub fn SavedPart.is_attachment(self) -> Bool { not (@is_image and @usage == :shown) }
+pub fn SavedPart.is_attachment(self) -> Bool { not (@kind == :image and @usage == :shown) }
 
 // Why there's no file for a reference.
 pub type Absence = no_such_part | not_picture | outside | unreadable
@@ -72,8 +72,7 @@ pub spec fn Links.holds(self, parts: [Part]) -> Bool {
   @parts.size == parts.size and every at, part in parts {
     @folder.files[at].contents == part.contents
       and @index.labels[at] == part.label
-      and @parts[at].is_image == part.is_image
-      and @parts[at].is_never_image == part.is_never_image
+      and @parts[at].kind == part.kind
   }
 }
 
@@ -104,12 +103,7 @@ pub fn Links.new(parts: [Part]) -> Links {
     invariant files.files.size == at and saved.size == at
 
     name = files.add(part.wanted_name, part.contents)
-    saved.push(SavedPart {
-      name,
-      is_image: part.is_image,
-      is_never_image: part.is_never_image,
-      usage: :unreferenced,
-    })
+    saved.push(SavedPart { name, kind: part.kind, usage: :unreferenced })
   }
 
   Links { folder: files, parts: saved, index: cid.Index.new(parts.map(part => part.label)) }
@@ -135,7 +129,7 @@ pub fn Links.resolve(edit self, found: Reference, groups: [Int]) -> Target? {
       and if any label in @index.labels { cid.refers_to(found.address, label) } {
         any at, part in @parts {
           cid.is_meant(@index.labels, at, found.address, groups)
-            and if part.is_never_image and found.purpose is :picture | :backdrop {
+            and if part.kind == :never_image and found.purpose is :picture | :backdrop {
               @stands_in(target, found, :not_picture)
             } else {
               not target.is_placeholder and part.name == target.name
@@ -165,7 +159,9 @@ pub fn Links.resolve(edit self, found: Reference, groups: [Int]) -> Target? {
 
   // No picture or backdrop is left broken by naming a file that's known not to be a picture.
   claim every part in @parts {
-    if part.is_never_image and result?.name == part.name { found.purpose is :embedded | :link }
+    if part.kind == :never_image and result?.name == part.name {
+      found.purpose is :embedded | :link
+    }
   }
 
   // A part counts as shown only once it's been given to a picture or a backdrop. Until then, the
@@ -177,7 +173,7 @@ pub fn Links.resolve(edit self, found: Reference, groups: [Int]) -> Target? {
   }
 
   if @index.find(found.address, groups) is some(at) {
-    is_broken = found.purpose.is_drawn() and @parts[at].is_never_image
+    is_broken = found.purpose.is_drawn() and @parts[at].kind == :never_image
     return if is_broken { @stand_in(found, :not_picture) } else { @use_part(at, found.purpose) }
   }
 

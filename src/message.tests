@@ -94,7 +94,7 @@ fn build(steps: [Step]) -> Built {
 test "however parts are nested, each image is found once, with its own ID" (steps: Steps) {
   built = build(steps)
   mail = parse(built.source)
-  found = mail.parts.filter(part => part.is_image).map(part => {
+  found = mail.parts.filter(part => part.kind == :image).map(part => {
     "{(part.label.id else []).utf8_lossy()}: {part.contents.utf8_lossy()}"
   })
 

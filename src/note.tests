@@ -665,7 +665,7 @@ test "nor does it get such a part of an attached message, or a namesake that fol
   exported = export([html("<img src=cid:a>")] + messages.map(source => attached(source)))
   expect exported.body().starts_with(`<img src="missing-1.svg">`)
   expect exported.report.contains(`missing-1.svg stands for "cid:a"`)
-  expect exported.links.parts.filter_map(part => if part.is_image { part.name } else { none })
+  expect exported.links.parts.filter_map(part => if part.kind == :image { part.name } else { none })
     == ["later.png"]
 }
 

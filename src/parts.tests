@@ -17,7 +17,7 @@ test "however a picture is labeled, it's found, and named so that a browser show
   contents = each(picture_starts())
   media_type = each("application/octet-stream", "image/png", "image/svg+xml", "image/*")
   picture = file(media_type, each("", "ATT00001", "a.exe", "a.png", "a.svg"), contents)
-  found = parse(each(picture, attached(picture))).parts.filter(part => part.is_image)
+  found = parse(each(picture, attached(picture))).parts.filter(part => part.kind == :image)
   expect found.map(part => part.contents) == [contents]
 
   // A browser knows an SVG file only by its extension, and the others by their contents.
@@ -38,7 +38,7 @@ test "a file that isn't a picture keeps its name" {
   )
 
   [part] = parse(file(media_type, "a.txt", contents)).parts else panic("no part")
-  expect part.wanted_name == "a.txt" and not part.is_image
+  expect part.wanted_name == "a.txt" and part.kind != :image
 }
 
 test "an empty image counts as damaged" {

@@ -16,7 +16,7 @@ spec fn lists_placeholders(report: [u8], placeholders: [Placeholder]) -> Bool {
 
 spec fn lists_attachments(report: [u8], parts: [SavedPart]) -> Bool {
   every part in parts {
-    if not part.is_image or part.usage != :shown { has_entry(report, part.name.bytes + ['\n']) }
+    if part.kind != :image or part.usage != :shown { has_entry(report, part.name.bytes + ['\n']) }
   }
 }
 
@@ -119,7 +119,7 @@ fn add_attachments(edit report: Text, parts: [SavedPart]) {
       if done.is_attachment() { unreferenced.has(done.name) or others.has(done.name) }
     }
 
-    if part.is_image and part.usage == :unreferenced {
+    if part.kind == :image and part.usage == :unreferenced {
       unreferenced.push(part.name)
     } else if part.is_attachment() {
       others.push(part.name)

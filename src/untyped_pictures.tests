@@ -18,8 +18,9 @@ test "wherever a picture with no type stands, it's read as if it had one" (
   mail = parse(surrounded("{field}\n{rest}", surroundings))
   typed = parse(surrounded("Content-Type:  image/png\n{rest}", surroundings))
 
-  expect mail.parts.count(part => part.is_image and part.contents == contents) == 1
-  expect mail.parts.filter(part => part.is_image) == typed.parts.filter(part => part.is_image)
+  expect mail.parts.count(part => part.kind == :image and part.contents == contents) == 1
+  expect mail.parts.filter(part => part.kind == :image)
+    == typed.parts.filter(part => part.kind == :image)
   expect mail.parts.size == typed.parts.size
   expect mail.bodies == typed.bodies and mail.subject == typed.subject and mail.damage == []
 }
@@ -55,6 +56,6 @@ test "wherever words stand, they aren't a picture" (surroundings: Surroundings, 
   texts: List<Text> = ["GIF89a is a format", "GIF87a", "RIFF andWEBP", "A zero: \u{0}"]
   words = texts[Int(choice) % texts.size]
   mail = parse(surrounded(plain(words), surroundings))
-  expect not mail.parts.any(part => part.is_image and part.contents == words.bytes)
+  expect not mail.parts.any(part => part.kind == :image and part.contents == words.bytes)
   if surroundings.is_empty() { expect mail.bodies[0].html.contains(words) }
 }

@@ -25,7 +25,7 @@ test "wherever uuencoded files are, they're found, unless their cost is out of a
   if is_refused {
     expect parse(source) fails TooCostly {}
   } else {
-    expect parse(source).parts.count(part => part.is_image) == files
+    expect parse(source).parts.count(part => part.kind == :image) == files
   }
 }
 
