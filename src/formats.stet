@@ -1,6 +1,7 @@
-// The picture formats that mail carries, and their file extensions.
+// Decides a file's media type, its kind and its extension.
 import html
 
+// The picture formats that mail carries.
 table Format | media_types: Str                        | extensions: Str {
   png        | "image/png image/x-png image/apng"      | "png apng"
   jpeg       | "image/jpeg image/jpg image/pjpeg"      | "jpg jpeg jpe jfif"
@@ -46,9 +47,21 @@ fn is_svg(contents: [u8]) -> Bool {
   false
 }
 
-// Returns a file's media type. Senders often mislabel a picture, so its contents decide, unless
-// it's plainly sent as something else.
-pub fn actual_type(labeled: Str, name: Str?, contents: [u8]) -> Text {
+// Returns the media type to save a message's part as. Plain text that only begins like a picture
+// keeps its label.
+pub fn type_for_saving_part(labeled: Str, name: Str?, contents: [u8]) -> Text {
+  is_words = labeled == "text/plain" and not contents.has(0) and not is_svg(contents)
+  if is_words { labeled } else { corrected_type(labeled, name, contents) }
+}
+
+// Returns the media type to save the contents of a data: address as.
+pub fn type_for_saving_data_url(labeled: Str, contents: [u8]) -> Text {
+  corrected_type(labeled, none, contents)
+}
+
+// Senders often mislabel a picture, so its contents decide, unless it's plainly sent as something
+// else.
+fn corrected_type(labeled: Str, name: Str?, contents: [u8]) -> Text {
   may_be_picture = labeled.starts_with("image/")
     or labeled == "application/octet-stream"
     or (name is none and not is_message(labeled))
@@ -58,14 +71,9 @@ pub fn actual_type(labeled: Str, name: Str?, contents: [u8]) -> Text {
   format.media_type()
 }
 
-// Works as `actual_type` does, but leaves plain text alone that only begins like a picture.
-pub fn type_of_part(labeled: Str, name: Str?, contents: [u8]) -> Text {
-  is_words = labeled == "text/plain" and not contents.has(0) and not is_svg(contents)
-  if is_words { labeled } else { actual_type(labeled, name, contents) }
-}
-
-// Returns the type of a PNG, JPEG, GIF or WebP. Words can begin as one does, but have no zero byte.
-pub fn binary_picture_type(contents: [u8]) -> Text? {
+// Returns the type of a part that would be read as text, if it's a PNG, JPEG, GIF or WebP. Words
+// can begin as one does, but have no zero byte.
+pub fn type_of_untyped_picture(contents: [u8]) -> Text? {
   if not contents.has(0) { return none }
   format = try format_of_contents(contents)
   if format != :svg { format.media_type() } else { none }

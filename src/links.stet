@@ -192,7 +192,7 @@ fn Links.extract(edit self, found: Reference) -> Target {
   if @extracted.get(found.address) is some(name) { return Target { name } }
 
   payload = data_url.decode(found.address) else return @stand_in(found, :unreadable)
-  media_type = formats.actual_type(payload.media_type, none, payload.contents)
+  media_type = formats.type_for_saving_data_url(payload.media_type, payload.contents)
   name = @folder.add(formats.file_name(media_type, "embedded"), payload.contents)
   @extracted[found.address] = name
   Target { name }

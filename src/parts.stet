@@ -22,7 +22,7 @@ pub fn Part.new(part: mime.Part, take groups: cid.Groups) -> Part {
   }
 
   (labeled, name) = (part.headers.content_type(), part.headers.file_name())
-  media_type = formats.type_of_part(labeled, name, contents)
+  media_type = formats.type_for_saving_part(labeled, name, contents)
   wanted_name = formats.file_name(media_type, name)
   kind = formats.kind_of(labeled, media_type, name, contents)
   if kind == :image and contents.is_empty() { damage = damage else "the image is empty" }

@@ -7,7 +7,8 @@ import ./formats
 pub fn label(edit part: mime.Part) {
   is_unlabeled = part.headers.file_name() is none
     and (part.headers.content_type() == "text/plain" or part.headers.get("content-type") is none)
-  if is_unlabeled and formats.binary_picture_type(part.decoded_body_lossy()) is some(media_type) {
+  if is_unlabeled
+      and formats.type_of_untyped_picture(part.decoded_body_lossy()) is some(media_type) {
     var header = concat(["Content-Type: {media_type}\n"])
     for name in ["Content-ID", "Content-Transfer-Encoding"] {
       if part.headers.get(name) is some(value) { header += concat(["{name}: ", value, "\n"]) }
