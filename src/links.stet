@@ -25,15 +25,16 @@ pub type Absence = no_such_part | not_picture | outside | unreadable
 // A file that's saved in place of what `address` names.
 pub data Placeholder { name: Text, address: Text, absence: Absence }
 
+// References share a placeholder only if they agree in all of these.
+data PlaceholderKey { address: Text, is_backdrop: Bool, absence: Absence }
+
 pub type Links {
   pub readonly folder: Folder,
   pub readonly parts: List<SavedPart>,  // in the message's order
   pub readonly placeholders: List<Placeholder> = [],
   pub readonly extracted: Map<Text, Text> = Map(),  // the file for each data: address
   index: cid.Index,
-
-  // Where in `placeholders` each address is, as a backdrop (true) or as anything else (false).
-  placeholder_positions: Map<(Text, Bool, Absence), Size> = Map(),
+  placeholder_positions: Map<PlaceholderKey, Size> = Map(),  // where each is in `placeholders`
 }
   // The folder begins with a file for each part. The rest are placeholders and data: pictures.
   claim @folder.files.size == @parts.size + @placeholders.size + @extracted.size
@@ -45,10 +46,10 @@ pub type Links {
   claim @index.labels.size == @parts.size
   claim every key, at in @placeholder_positions {
     at < @placeholders.size
-      and @placeholders[at].address == key.0
-      and @placeholders[at].absence == key.2
-      and can_explain(key.2, key.0)
-      and @has_extra_file(@placeholders[at].name, drawing_for(key.1))
+      and @placeholders[at].address == key.address
+      and @placeholders[at].absence == key.absence
+      and can_explain(key.absence, key.address)
+      and @has_extra_file(@placeholders[at].name, drawing_for(key.is_backdrop))
   }
 
 // Whether the folder has this file, and it isn't a part's.
@@ -214,7 +215,7 @@ fn Links.stand_in(edit self, found: Reference, absence: Absence) -> Target {
   proved require can_explain(absence, found.address)
 
   is_backdrop = found.purpose == :backdrop
-  key = (found.address, is_backdrop, absence)
+  key = PlaceholderKey { address: found.address, is_backdrop, absence }
   if @placeholder_positions.get(key) is some(at) {
     return Target { name: @placeholders[at].name, is_placeholder: true }
   }
