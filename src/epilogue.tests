@@ -1,4 +1,5 @@
-import ./message { bodies, parse, plain_as_html }
+import ./message { bodies, parse }
+import ./plain_text
 import ./samples { html, multipart, png, unclosed_multipart }
 import ./mime_tree
 
@@ -13,13 +14,13 @@ test "what follows the outermost closing boundary is the last text, unless it's 
 
   expect bodies(source + each("", " \t\r\n\n")) == ["Soup"]
   expect bodies(concat([source, "<b>Cr", each([0xe8], "è".bytes), "me"]))
-    == ["Soup", plain_as_html("<b>Crème")]
+    == ["Soup", plain_text.as_html("<b>Crème")]
 }
 
 test "it comes after HTML that was attached, and isn't read as parts or as uuencoded files" {
   rest = "--mixed\n{png("a", "a.png", "A")}\nbegin 644 a\n#04)#\nend\n--mixed--\n"
   mail = parse(multipart("mixed", ["Content-Disposition: attachment\n" + html("Soup")]) + rest)
-  expect mail.bodies.map(body => body.html) == ["Soup", plain_as_html(rest)]
+  expect mail.bodies.map(body => body.html) == ["Soup", plain_text.as_html(rest)]
   expect mail.parts == [] and mail.damage == ["{mime.RecoverableError.early_final_boundary}"]
 }
 

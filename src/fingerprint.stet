@@ -5,6 +5,7 @@
 import sha256 { Sha256 }
 import ./message { Message }
 import ./parts { Part }
+import ./plain_text
 
 pub type Fingerprint = [u8; 32]
 
@@ -22,9 +23,7 @@ pub fn of(mail: Message) -> Fingerprint? {
   digest.add("{mail.bodies.size} {mail.parts.size}")
   for body in mail.bodies {
     digest.add_groups(body.groups)
-
-    // A plain text has been put in a <div>, with each CR escaped.
-    digest.add_text(body.html.trim_end().trim_suffix("</div>").replace("&#13;\n", "\n"))
+    digest.add_text(plain_text.for_comparing(body.html))  // This changes real HTML too.
   }
 
   for part in mail.parts { digest.add_part(part) }

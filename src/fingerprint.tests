@@ -54,6 +54,13 @@ test "they may encode a message again" {
   expect are_copies(receipt, receipt.replace("Your receipt", "=?utf-8?Q?Your_receipt?="))
 }
 
+test "only HTML may differ by its last </div>, or by an escaped CR that ends a line" {
+  changed = each("Total\n12.50</div>\n", "Total&#13;\n12.50")
+  expect are_copies(header + html("Total\n12.50"), header + html(changed))
+  expect not are_copies(header + plain("Total\n12.50"), header + plain(changed))
+  expect not are_copies(header + html("Total"), header + html("Total</div></div>"))
+}
+
 test "space around an ID is ignored, and only the first ID counts" {
   field = each(
     "message-id:<a@b>",

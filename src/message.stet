@@ -6,6 +6,7 @@ import ./cid
 import ./epilogue
 import ./mime_tree { is_html, limits }
 import ./parts { Part }
+import ./plain_text
 import ./uuencode
 
 pub data Message {
@@ -41,7 +42,7 @@ pub fn parse(source: [u8]) -> Message {
   mail.parts.append(attached_messages.images_in(attachments, edit mail.damage))
 
   if epilogue.text_of(root) is some(text) {
-    mail.bodies.push(Body { html: plain_as_html(text), groups: [] })
+    mail.bodies.push(Body { html: plain_text.as_html(text), groups: [] })
   }
 
   mail
@@ -88,12 +89,6 @@ fn Message.add_own_contents(edit self, root: mime.Part, attachments: [mime.Part]
 
 fn Message.add_body(edit self, part: mime.Part, take groups: cid.Groups) {
   text = charsets.decode(part, edit @damage)
-  html = if is_html(part) { text } else { plain_as_html(text) }
+  html = if is_html(part) { text } else { plain_text.as_html(text) }
   @bodies.push(Body { html, groups })
-}
-
-pub fn plain_as_html(text: Str) -> Text {
-  var html = `<div style="white-space: pre-wrap">`
-  html.add_html_escaped(text)
-  html + "</div>"
 }

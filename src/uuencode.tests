@@ -1,5 +1,6 @@
 import html as tokenizer
-import ./message { bodies, parse, part_names, plain_as_html }
+import ./message { bodies, parse, part_names }
+import ./plain_text
 import ./samples { attached, file, html, multipart, plain, uuencoded }
 
 test "a message that would take far more memory than its size is refused" {
@@ -90,7 +91,7 @@ test "a plain text loses only its whole uuencoded blocks, and every block is sav
 test "a block with a short line stays in its place, in one piece with the text around it" {
   (before, after) = ("Soup\n\nbegin 0700 Monday\n12:00 LUNCH\n15:00 HQ\nend\n\nTea\n", "Cake")
   source = multipart("mixed", ["\n{before}begin 644 a\n#04)#\n`\nend\n{after}", html("Pie")])
-  expect bodies(source) == [plain_as_html(before), plain_as_html(after), "Pie"]
+  expect bodies(source) == [plain_text.as_html(before), plain_text.as_html(after), "Pie"]
   expect part_names(source) == ["Monday", "a"] and parse(source).damage == []
 }
 
