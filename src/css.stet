@@ -10,7 +10,7 @@ const line_breaks = ascii_set("\r\n\u{c}")
 // An address that's written at `start..end`, without its quotes.
 data Span { start: Int, end: Int, purpose: Purpose }
 
-// Works as `page.rewrite` does. Everything but the addresses stays as it was written.
+// Works as `rewriting.rewrite` does. Everything but the addresses stays as it was written.
 pub fn rewrite(css: Str, relink: fn(Reference) -> Target?) -> Text {
   var changed = "", copied = 0
   for span in find_addresses(css) {

@@ -5,6 +5,7 @@ import ./mbox
 import ./message { Message }
 import ./page
 import ./report
+import ./rewriting
 
 pub data Note { page: Text, report: Text, is_damaged: Bool, links: Links }
 
@@ -14,7 +15,7 @@ pub fn from_message(mail: Message) -> Note {
 
   var linked = Links.new(mail.parts), sections = List<Text>(), damage = copy mail.damage
   for body in mail.bodies {
-    section = page.rewrite(body.html, found => linked.resolve(found, body.groups))
+    section = rewriting.rewrite(body.html, found => linked.resolve(found, body.groups))
     if may_drop_message(body.html, section) {
       damage.push_unique("the text: what may be another message is in markup that's left out")
     }

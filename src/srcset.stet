@@ -7,9 +7,9 @@ const separators = ascii_set(" \t\r\n\u{c},")
 // `descriptor` says when this version suits, as "2x" does. It may be empty.
 data Version { address: Str, descriptor: Str }
 
-// Works as `page.rewrite` does. A browser might choose a placeholder over a version that's there,
-// so placeholders are left out unless there's nothing else to show. `has_fallback` says whether
-// the picture has an address outside the list.
+// Works as `rewriting.rewrite` does. A browser might choose a placeholder over a version that's
+// there, so placeholders are left out unless there's nothing else to show. `has_fallback` says
+// whether the picture has an address outside the list.
 pub fn rewrite(list: Str, has_fallback: Bool, relink: fn(Reference) -> Target?) -> Text {
   var present = List<Text>(), absent = List<Text>()
   for version in parse(list) {
