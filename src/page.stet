@@ -2,6 +2,7 @@
 import html
 import markup
 import html/editing
+import ./raw_text
 
 const separator = "\n<hr>\n"
 
@@ -27,7 +28,7 @@ fn start_of_body(page: Str) -> Int {
   while tokens.next() is some(token) {
     match token {
       :start(tag) if tag.name == "body" => return tokens.position
-      :start(tag) if tag.name is "title" | "style" | "script" => is_in_raw_text = true
+      :start(tag) if raw_text.belongs_in_head(tag.name) => is_in_raw_text = true
       :start(tag) if tag.name is "html" | "head" | "meta" | "link" | "base" => {}
       :end(name) if is_in_raw_text or name == "head" => is_in_raw_text = false
       :text(text) if is_in_raw_text or text.is_blank() => {}

@@ -3,6 +3,7 @@ import html
 import html/editing
 import html/scan
 import ./css
+import ./raw_text
 import ./reference { Purpose, Reference, Target }
 import ./self_closing
 import ./srcset
@@ -64,11 +65,14 @@ fn rewrite_spans(source: Str, spans: [editing.Span], relink: fn(Reference) -> Ta
 fn rewrite_text(written: Str, parent: Str) -> Text {
   if not stray_tags.has_any(written) { return written }
 
-  match parent {
-    "title" | "textarea" => stray_tags.escape_in_html(written)
-    "script" | "iframe" | "noembed" | "noframes" => ""  // These are never shown.
-    "xmp" => "</xmp>{preformatted(written)}<xmp>"  // Nothing can be escaped inside this.
-    else => escaped(read_svg_text(written))  // Elsewhere, only a CDATA section can have one.
+  match raw_text.contents_of(parent) {
+    some(:escapable_text) => stray_tags.escape_in_html(written)
+    some(:hidden_text) => ""
+    some(:literal_text) => "</{parent}>{preformatted(written)}<{parent}>"
+    some(:endless_text | :style_sheet) => panic("rewrite_spans handles these itself")
+
+    // In markup, only a CDATA section can have one.
+    some(:markup_or_text) | none => escaped(read_svg_text(written))
   }
 }
 

@@ -3,15 +3,10 @@
 // A browser ignores the slash in <script/>, and takes all that follows for the script.
 import html
 import html/scan
+import ./raw_text
 
 pub fn needs_end_tag(tag: html.Tag) -> Bool {
-  tag.is_self_closing and not tag.foreign and holds_raw_text(tag.name)
-}
-
-// A <noscript> does in a browser that has scripts turned on, whatever the page's policy says.
-fn holds_raw_text(name: Str) -> Bool {
-  name is "script" | "style" | "title" | "textarea" | "iframe" | "xmp" | "plaintext"
-    or name is "noembed" | "noframes" | "noscript"
+  tag.is_self_closing and not tag.foreign and raw_text.contents_of(tag.name) is not none
 }
 
 // Returns `source` with an end tag after each start tag that needs one.
@@ -20,7 +15,7 @@ pub fn with_end_tags(source: Str) -> Text {
 
   // The tokenizer reads on as a browser does, so it has to start again after each one.
   while find_first(rest) is some((name, start, end)) {
-    if name == "plaintext" {
+    if raw_text.contents_of(name) == :endless_text {
       ended.add("{rest[..start]}<pre></pre>")  // This element has no end tag.
     } else {
       ended.add(rest[..end])
