@@ -74,7 +74,7 @@ table Piece | text: Str {
 
 type Subject = List<Piece> where it.size <= 4
 
-test "folders match a model of the ticket" (made: List<Subject>) {
+test "folders' names match a simple model" (made: List<Subject>) {
   subjects = made.map(pieces => pieces.map(piece => piece.text).join(""))
   var expected = List<Text>()
   for subject in subjects {

@@ -1,6 +1,7 @@
 import codec
 import url
-import ./samples { catalog_of, html, multipart, png, start_tags, tag_names }
+import ./sample_pages { start_tags, tag_names }
+import ./samples { catalog_of, html, multipart, png }
 
 // Returns the file that a browser would open for each link, if the index is in /moved.
 fn targets(page: Str) -> List<Text> {

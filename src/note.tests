@@ -1,9 +1,8 @@
 import codec
 import html as tokenizer
 import url
-import ./samples {
-  after_policy, attached, file, heading_of, html, multipart, plain, png, tag_names,
-}
+import ./sample_pages { after_policy, heading_of, tag_names }
+import ./samples { attached, file, html, multipart, plain, png }
 
 fn export(parts: [Text]) -> Note { from_message(message.parse(multipart("related", parts))) }
 

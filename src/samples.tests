@@ -1,29 +1,9 @@
-// Builds mail for the tests, and reads the pages that are made from it.
+// Builds mail for the tests.
 import codec
-import html as tokenizer
 import ./catalog { Catalog }
 import ./fingerprint
 import ./message
 import ./note
-
-// Returns what follows the policy that's put in every note's head.
-pub fn after_policy(page: Str) -> Str {
-  policy = page.cut_text(`<meta http-equiv="Content-Security-Policy"`).1 else panic("no policy")
-  policy.cut_text(">\n").1 else panic("the policy doesn't end")
-}
-
-pub fn start_tags(page: Str) -> List<tokenizer.Tag> {
-  tokenizer.tokens(page).filter_map(token => if token is :start(tag) { tag } else { none })
-}
-
-pub fn tag_names(page: Str) -> List<Text> { start_tags(page).map(tag => tag.name) }
-
-// Returns the markup that shows these lines above a note's text. They have to be escaped already.
-pub fn heading_of(lines: [Text]) -> Text {
-  style = "all: initial; display: block; padding: 2px 8px; font: 14px sans-serif; color: black; "
-    + "background: #eee"
-  lines.map(line => "<div style=\"{style}\">{line}</div>\n").join("")
-}
 
 pub fn html(markup: Str) -> Text { "Content-Type: text/html; charset=utf-8\n\n{markup}" }
 
@@ -42,6 +22,24 @@ pub fn file(media_type: Str, name: Str, contents: [u8]) -> Text {
 pub fn png(id: Str, name: Str, contents: [u8]) -> Text {
   "Content-ID: <{id}>\n" + file("image/png", name, contents)
 }
+
+// This ends a header, and has a whole PNG for its body.
+pub const pixel = """
+  Content-Transfer-Encoding: base64
+
+  iVBORw0KGgoAAAANSUhEUgAAAAEAAAABCAYAAAAfFcSJAAAADUlEQVR42mNk+M9QDwADhgGAWjR9
+  awAAAABJRU5ErkJggg==
+  """
+
+// A whole GIF, in Base64.
+pub const gif = "R0lGODlhAQABAIAAAAAAAP///yH5BAEAAAAALAAAAAABAAEAAAIBRAA7"
+
+pub fn with_content_id(id: Str, content_type: Str, rest: Str) -> Text {
+  "Content-Type: {content_type}\nContent-ID: <{id}>\n{rest}"
+}
+
+pub const menu = with_content_id("a", "application/pdf; name=menu.pdf", "\n%PDF-1.4")
+pub const logo = with_content_id("logo", "image/png; name=logo.png", pixel)
 
 // The first bytes of real files.
 pub fn picture_starts() -> List<List<u8>> {
@@ -82,6 +80,17 @@ pub fn binary_multipart(kind: Str, parts: [List<u8>], boundary: Str? = none) -> 
 pub fn unclosed_multipart(kind: Str, parts: [Text]) -> Text {
   multipart(kind, parts).trim_suffix("--{kind}--\n")
 }
+
+// Returns a message from a shop to Ann, given its Date, its Subject and the rest.
+pub fn from_shop(date: Str, subject: Str, rest: Str) -> Text {
+  "From: Shop <shop@example.com>\nTo: ann@example.com\nDate: {date}\nSubject: {subject}\n{rest}"
+}
+
+pub const monday = "Mon, 4 Jan 2027 10:00:00 +0000"
+pub const tuesday = "Tue, 5 Jan 2027 08:00:00 +0000"
+
+// This is refused, since it would take too much memory.
+pub const costly_message = "A: {"b".repeat(20_000)}\n\n{"begin 6\n".repeat(200)}"
 
 pub const from_line = "From ann@example.com Mon Jan  4 10:00:00 2027\n"
 
