@@ -78,10 +78,10 @@ those of the earlier one with its ID.
 dense HTML takes about 460 MB. A mailbox also takes a little for each message until the export ends,
 so 100,000 one-line messages take 145 MB, though 3,000 messages that fill 3.8 GB take only 15 MB.
 
-**Text that isn't kept.** Only one version of a multipart/alternative's text is kept: the last that
-has HTML, or else the last that has any text. That's so even if it's empty, or is only a footer that
-a filter added, and there's no warning. Cc is in no file of a note. Text before a multipart's first
-boundary, or after an inner multipart's last, isn't kept either.
+**Text that isn't kept.** Only one version of a multipart/alternative's text is kept: the last in
+HTML, or else the last in plain text. That's so even if it's empty, or is only a footer that a
+filter added, and there's no warning. A message's Cc is in no file of its note. Text before a
+multipart's first boundary, or after an inner multipart's last, isn't kept either.
 
 **Character sets.** Text in a character set that isn't known is reported as damage, unless it's
 valid UTF-8 or its HTML names one that is. Text that names no character set, or only US-ASCII, is
